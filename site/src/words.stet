@@ -1,0 +1,16 @@
+// The built-in words, in capitals. Each has from three to five letters.
+
+const everyday_text: Str = embed "words/everyday.txt"
+const other_text: Str = embed "words/other.txt"
+
+// Tangles are dealt from these, so that each has an answer that anyone might think of.
+pub const everyday: List<Text> = split(everyday_text)
+
+// An answer may use any of these. They add plurals and rarer words to the everyday ones.
+pub const built_in: List<Text> = everyday + split(other_text)
+
+fn split(text: Str) -> List<Text> {
+  var found = List<Text>()
+  for word in text.words() { found.push(word) }
+  found
+}
