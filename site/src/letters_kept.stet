@@ -1,0 +1,60 @@
+// The proof that an answer neither loses a letter nor gains one. Nothing here runs.
+import ./tangle { Patch, Tangle, are_apart, fits_panel, is_answer, panel_count }
+
+// In any answer, the letters on the right are exactly those on the left, counting repeats.
+pub proof fn letters_are_kept(tangle: Tangle, words: [Text], wiring: [Patch]) {
+  require is_answer(tangle, words, wiring)
+  claim is_permutation(
+    wiring.flat_map(patch => patch.word.bytes),
+    tangle.letters.map(letter => letter.char),
+  )
+
+  spec cables = wiring.flat_map(patch => patch.cables)
+  spec all = range_list(0, tangle.letters.size)
+  joined_patches(tangle, wiring)
+  each_is_used_once(cables, tangle.letters.size)
+  permutation_map(cables, all, cable => char_on(tangle, cable))
+  prove all.map(cable => char_on(tangle, cable)) == tangle.letters.map(letter => letter.char)
+}
+
+spec fn char_on(tangle: Tangle, cable: Int) -> u8 {
+  if 0 <= cable < tangle.letters.size { tangle.letters[cable].char } else { 0 }
+}
+
+// Patches that share no cable, laid end to end, are different cables that spell all their words.
+proof fn joined_patches(tangle: Tangle, patches: [Patch]) {
+  require patches.size <= panel_count
+  require every to in 0..patches.size {
+    fits_panel(tangle, to, patches[to])
+      and every above in 0..to { are_apart(patches[above], patches[to]) }
+  }
+
+  spec cables = patches.flat_map(patch => patch.cables)
+  claim cables.size == patches.sum(patch => patch.cables.size)
+  claim cables.all_distinct(cable => cable)
+  claim every cable in cables { 0 <= cable < tangle.letters.size }
+  claim cables.map(cable => char_on(tangle, cable)) == patches.flat_map(patch => patch.word.bytes)
+
+  if patches.size > 0 { joined_patches(tangle, patches[..patches.size - 1]) }
+}
+
+proof fn each_is_used_once(cables: [Int], count: Int) {
+  require cables.size == count and cables.all_distinct(cable => cable)
+  require every cable in cables { 0 <= cable < count }
+  claim is_permutation(cables, range_list(0, count))
+
+  pigeonhole_in_range(cables, cable => cable, 0, count)
+  prove every cable in 0..count {
+    cables.count_of(cable) == 1 and range_list(0, count).count_of(cable) == 1
+  } by {
+    counted_once(cables, cable)
+    counted_once(range_list(0, count), cable)
+  }
+}
+
+proof fn counted_once(cables: [Int], cable: Int) {
+  require cables.all_distinct(other => other)
+  claim cables.count_of(cable) == if cables.has(cable) { 1 } else { 0 }
+
+  if cables.size > 0 { counted_once(cables[..cables.size - 1], cable) }
+}
