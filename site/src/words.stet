@@ -9,6 +9,13 @@ pub const everyday: List<Text> = split(everyday_text)
 // An answer may use any of these. They add plurals and rarer words to the everyday ones.
 pub const built_in: List<Text> = everyday + split(other_text)
 
+const everyday_set: Set<Text> = Set.of(everyday)
+
+// Whether it's an everyday word, or one with an S added.
+pub fn is_familiar(word: Str) -> Bool {
+  everyday_set.has(word) or everyday_set.has(word.strip_suffix("S") else word)
+}
+
 fn split(text: Str) -> List<Text> {
   var found = List<Text>()
   for word in text.words() { found.push(word) }

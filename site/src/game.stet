@@ -1,0 +1,220 @@
+// A tangle in play. Most tangles have several answers, so a game hides no single one. It keeps
+// every answer that agrees with what the player has seen, and only shows what one of those has.
+import ./solver
+import ./tangle { Panel, Tangle, Wiring, is_answer, panel_count }
+import ./words
+
+// The place of one letter on the right.
+pub data Socket { panel: Panel, place: Int }
+
+// A cable, and where it comes out.
+pub data Link { cable: Int, socket: Socket }
+
+// A cable can be traced from either end.
+pub type End = left(cable: Int) | right(socket: Socket)
+
+pub fn Link.has_end(self, end: End) -> Bool {
+  match end {
+    :left(cable) => @cable == cable
+    :right(socket) => @socket == socket
+  }
+}
+
+pub type Game {
+  pub readonly tangle: Tangle,
+  // The cables that have been traced or combed.
+  pub readonly shown: List<Link> = [],
+  // The word on each solved panel.
+  pub readonly lit: [Text?; panel_count] = [none, none, none, none],
+  pub readonly trace_count: Int = 0,
+  // The most familiar comes first, and traces follow that one.
+  possible: List<Wiring>,
+}
+  // Nothing that has been shown contradicts anything else, since one answer agrees with all of it.
+  claim @possible.size > 0
+  claim every wiring in @possible {
+    is_answer(@tangle, words.built_in, wiring) and agrees(wiring, @shown, @lit)
+  }
+  // No answer is forgotten unless it disagrees with something that has been shown.
+  claim every wiring: Wiring {
+    if is_answer(@tangle, words.built_in, wiring) and agrees(wiring, @shown, @lit) {
+      @possible.has(wiring)
+    }
+  }
+
+spec fn agrees(wiring: Wiring, shown: [Link], lit: [Text?; panel_count]) -> Bool {
+  (every link in shown { has_link(wiring, link) })
+    and every to: Panel { lit[to] is none or lit[to] == wiring.get(to)?.word }
+}
+
+fn has_link(wiring: Wiring, link: Link) -> Bool {
+  patch = wiring.get(link.socket.panel) else return false
+  patch.cables.get(link.socket.place) == link.cable
+}
+
+fn have_same_words(a: Wiring, b: Wiring) -> Bool {
+  a.size == b.size and every to in 0..a.size { a[to].word == b[to].word }
+}
+
+// Whether these words, wired in some way, are an answer that agrees with all that's been shown.
+pub spec fn Game.is_open_to(self, answer: Wiring) -> Bool {
+  any wiring in @possible { have_same_words(wiring, answer) }
+}
+
+// Returns none if the tangle has no answer.
+pub fn Game.start(tangle: Tangle) -> Game? {
+  claim if result is some(game) {
+    game.tangle == tangle
+      and game.shown.is_empty()
+      and game.trace_count == 0
+      and every word in game.lit { word is none }
+  }
+
+  claim every wiring: Wiring {
+    if is_answer(tangle, words.built_in, wiring) { result is not none }
+  }
+
+  var possible = solver.solve(tangle, words.built_in)
+  if possible.is_empty() { return none }
+  possible.sort_by(wiring => wiring.count(patch => not words.is_familiar(patch.word)))
+  Game { tangle, possible }
+}
+
+pub fn Game.link_at(self, end: End) -> Link? { @shown.first_where(link => link.has_end(end)) }
+
+// The letter that's known to arrive at a socket.
+pub fn Game.char_at(self, socket: Socket) -> u8? {
+  link = try @link_at(:right(socket))
+  @tangle.letters[link.cable].char
+}
+
+pub fn Game.is_won(self) -> Bool { @lit.all(word => word is not none) }
+
+// Shows where a cable runs, for a price. It's free, and does nothing, if that's already known.
+pub fn Game.trace(edit self, end: End) {
+  claim @tangle == old @tangle and @lit == old @lit
+  claim identical(self, old self)
+    or (@trace_count == old @trace_count + 1
+      and @shown.size == old @shown.size + 1
+      and @shown[..old @shown.size] == old @shown
+      and @shown[old @shown.size].has_end(end))
+  claim if any link in old @shown { link.has_end(end) } { identical(self, old self) }
+
+  if @link_at(end) is not none { return }
+  link = find_link(@possible[0], end) else return
+  @show(link)
+  @trace_count += 1
+}
+
+fn find_link(wiring: Wiring, end: End) -> Link? {
+  claim if result is some(link) { has_link(wiring, link) and link.has_end(end) }
+
+  for panel in 0..panel_count {
+    for place, cable in wiring[panel].cables {
+      link = Link { cable, socket: Socket { panel, place } }
+      if link.has_end(end) { return link }
+    }
+  }
+
+  none
+}
+
+fn Game.show(edit self, link: Link) {
+  proved require any wiring in @possible { has_link(wiring, link) }
+  claim @shown == old @shown + [link]
+  claim @possible == (old @possible).filter(wiring => has_link(wiring, link))
+  claim @tangle == old @tangle and @lit == old @lit and @trace_count == old @trace_count
+
+  @possible.retain(wiring => has_link(wiring, link))
+  @shown.push(link)
+}
+
+// Lights the panel, if some answer that's still possible has this word there.
+pub fn Game.plug(edit self, to: Panel, word: Str) {
+  // Each word of an open answer lights its panel, and combing leaves that answer open.
+  // So its four words win, in whatever order they come.
+  claim every answer: Wiring {
+    if (old self).is_open_to(answer) and answer[to].word == word {
+      @lit[to] == word and @is_open_to(answer)
+    }
+  }
+
+  claim identical(self, old self) or (old @lit[to] is none and @lit[to] == word)
+  claim every other: Panel { other == to or @lit[other] == old @lit[other] }
+  claim @shown.size >= old @shown.size and @shown[..old @shown.size] == old @shown
+  claim @tangle == old @tangle and @trace_count == old @trace_count
+
+  if @lit[to] is not none or not @possible.any(wiring => wiring[to].word == word) { return }
+  @possible.retain(wiring => wiring[to].word == word)
+  @lit[to] = word
+  @comb_lit_panels()
+}
+
+fn Game.comb_lit_panels(edit self) {
+  claim keeps_answers(old self, self)
+
+  for socket in @lit_sockets() {
+    invariant keeps_answers(old self, self)
+
+    @comb(socket)
+  }
+}
+
+// Whether all that happened is that more cables were shown, and they closed no answer.
+spec fn keeps_answers(before: Game, after: Game) -> Bool {
+  after.tangle == before.tangle
+    and after.lit == before.lit
+    and after.trace_count == before.trace_count
+    and after.shown.size >= before.shown.size
+    and after.shown[..before.shown.size] == before.shown
+    and every answer: Wiring {
+      if before.is_open_to(answer) { after.is_open_to(answer) }
+    }
+}
+
+fn Game.lit_sockets(self) -> List<Socket> {
+  var sockets = List<Socket>()
+  for panel in 0..panel_count {
+    word = @lit[panel] else continue
+    for place in 0..word.size { sockets.push(Socket { panel, place }) }
+  }
+
+  sockets
+}
+
+// Shows a solved socket's cable for nothing. If two cables could bring its letter, and choosing
+// either would spoil an answer, it stays in its bundle until a later word settles the matter.
+fn Game.comb(edit self, socket: Socket) {
+  claim keeps_answers(old self, self)
+
+  if @link_at(:right(socket)) is not none { return }
+  for cable in 0..@tangle.letters.size {
+    link = Link { cable, socket }
+    if spoils_no_answer(@possible, link) {
+      @show(link)
+      return
+    }
+  }
+}
+
+fn spoils_no_answer(possible: [Wiring], link: Link) -> Bool {
+  possible.all(
+    answer => possible.any(wiring => has_link(wiring, link) and have_same_words(wiring, answer))
+  )
+}
+
+// Any answer that agrees with what's been shown is open, which is all that `plug` asks of it.
+pub proof fn every_answer_is_open(game: Game, answer: Wiring) {
+  require is_answer(game.tangle, words.built_in, answer) and agrees(answer, game.shown, game.lit)
+  claim game.is_open_to(answer)
+}
+
+// The words of a game that's won are an answer, which has every cable that was ever shown.
+pub proof fn only_an_answer_wins(game: Game) {
+  require game.is_won()
+  claim any answer in game.possible {
+    is_answer(game.tangle, words.built_in, answer)
+      and (every link in game.shown { has_link(answer, link) })
+      and every to: Panel { game.lit[to] == answer[to].word }
+  }
+}

@@ -1,0 +1,112 @@
+import ./helpers { ring_game, sample_game, socket }
+
+fn play(edit game: Game, answer: Str) {
+  for to, word in answer.words().list() { game.plug(to, word) }
+}
+
+test "each of a tangle's answers wins" {
+  var game = sample_game()
+  play(edit game, each("LICK LOVE COAT MESH", "MILK COVE ECHO SALT", "SICK COOL HAVE MELT"))
+  expect game.is_won() and game.shown.size == 16 and game.trace_count == 0
+}
+
+test "a word that's in no answer changes nothing" {
+  var game = sample_game()
+
+  // These aren't a word, overfill a bundle, leave no words for the rest, and are too short.
+  game.plug(0, each("LMCK", "SLIM", "SILO", "ILK"))
+  expect game == sample_game()
+}
+
+test "a tangle with no answer can't be started" {
+  left: [Text; 4] = ["PALM", "SHED", "CHEF", "JOLT"]
+  expect Game.start(Tangle(left, sample_game().tangle.bundles)) is none
+}
+
+test "a lit panel keeps its word" {
+  var game = sample_game()
+  game.plug(0, "LICK")
+  game.plug(0, "MILK")
+  expect game.lit[0] == "LICK"
+}
+
+test "a trace follows the answer that the player has begun" {
+  var first = sample_game(), second = sample_game()
+  first.plug(0, "LICK")
+  second.plug(0, "MILK")
+
+  // Cable 3 carries the M of SLIM, which MILK has used, and LICK leaves for the last panel.
+  first.trace(:left(3))
+  second.trace(:left(3))
+  expect first.link_at(:left(3))?.socket.panel == 3 and first.trace_count == 1
+  expect second.link_at(:left(3))?.socket == socket(0, 0) and second.trace_count == 0
+}
+
+test "an answer that goes against a traced cable doesn't win" {
+  var game = sample_game()
+  game.trace(:right(socket(0, 0)))
+  expect game.char_at(socket(0, 0)) == 'C'
+  game.plug(0, "MILK")
+  expect game.lit[0] is none
+  play(edit game, "COIL LOCK HAVE STEM")
+  expect game.is_won()
+}
+
+test "tracing a cable again is free, from either end" {
+  var game = sample_game()
+  game.trace(:left(2))
+  link = game.shown[0]
+  game.trace(each(End.left(2), End.right(link.socket)))
+  expect game.trace_count == 1 and game.shown == [link]
+}
+
+test "an end that doesn't exist can't be traced" {
+  var game = sample_game()
+  game.trace(each(End.left(-1), End.left(16), End.right(socket(0, 4))))
+  expect game == sample_game()
+}
+
+test "combing waits rather than spoil an answer" {
+  set_time_limit(120s)
+
+  // HOED could take its D from DOME and its E from SHED, or the other way round.
+  var game = ring_game(["CENT", "SALE", "DOME", "SHED"])
+  game.plug(2, "HOED")
+  expect game.lit[2] == "HOED" and game.shown.size == 2
+  play(edit game, each("CASE MELD HOED NEST", "SECT MEAL HOED SEND"))
+  expect game.is_won() and game.shown.size == 16
+}
+
+type Step =
+  | trace_left(cable: u8)
+  | trace_right(panel: Panel, place: u8)
+  | plug(panel: Panel, answer: u8)
+
+const sample = sample_game()
+
+test "any play can be finished, and shows each cable once with its own letter" (steps: List<Step>) {
+  var game = copy sample
+  for step in steps {
+    match step {
+      :trace_left(cable) => expect_trace(edit game, :left(cable % 16))
+      :trace_right(panel, place) => expect_trace(edit game, :right(socket(panel, place % 4)))
+      :plug(panel, answer) =>
+        game.plug(panel, sample.possible[answer % sample.possible.size][panel].word)
+    }
+  }
+
+  seen = copy game.shown
+  for to in 0..4 { game.plug(to, copy game.possible[0][to].word) }
+  expect game.is_won() and game.shown[..seen.size] == seen
+  expect game.shown.map(link => link.cable).sorted() == List.filled_by(16, cable => cable)
+  for link in game.shown {
+    word = game.lit[link.socket.panel] else ""
+    expect word[link.socket.place] == "SLIMLOCKCOVEHEAT"[link.cable]
+  }
+}
+
+fn expect_trace(edit game: Game, end: End) {
+  expected = game.trace_count + if game.link_at(end) is none { 1 } else { 0 }
+  game.trace(end)
+  expect game.link_at(end) is not none and game.trace_count == expected
+}

@@ -1,0 +1,13 @@
+import ./game { Game, Socket }
+import ./tangle { Tangle }
+
+// Each right-hand panel takes two letters from the panel opposite, and two from the next one down.
+pub fn ring_game(left: [Text; 4]) -> Game {
+  tangle = Tangle(left, [[2, 0, 0, 2], [2, 2, 0, 0], [0, 2, 2, 0], [0, 0, 2, 2]])
+  Game.start(tangle) else panic("this tangle has no answer")
+}
+
+// This has 42 answers, such as LICK LOVE COAT MESH and MILK COVE ECHO SALT.
+pub fn sample_game() -> Game { ring_game(["SLIM", "LOCK", "COVE", "HEAT"]) }
+
+pub fn socket(panel: Int, place: Int) -> Socket { Socket { panel, place } }
