@@ -61,7 +61,7 @@ fn has_room(wiring: [Patch], patch: Patch) -> Bool {
 }
 
 // Every way to wire one of `words` into a right-hand panel.
-fn patches(tangle: Tangle, to: Panel, words: [Text]) -> List<Patch> {
+pub fn patches(tangle: Tangle, to: Panel, words: [Text]) -> List<Patch> {
   claim every patch in result { words.has(patch.word) and fits_panel(tangle, to, patch) }
   claim every patch: Patch {
     if words.has(patch.word) and fits_panel(tangle, to, patch) { result.has(patch) }

@@ -1,0 +1,27 @@
+import ./dealer
+
+test "every job is fair, and has bundles that carry all its letters" {
+  set_time_limit(3m)
+
+  for job in jobs_in(each(Room.closet, Room.office, Room.exchange)) {
+    tangle = job.tangle()
+    expect dealer.is_fair(tangle)
+    for panel in 0..4 {
+      expect tangle.left_word(panel).size == job.room.word_size
+      expect tangle.socket_count(panel) == job.room.word_size
+    }
+  }
+}
+
+test "a row of digits is one left-hand panel's bundles" {
+  line = "RAM SON YAM BID 0012 1200 2100 0021"
+  tangle = read_line(line)
+  expect tangle.left_word(1) == "SON" and tangle.bundles[0] == [0, 0, 1, 2]
+  expect write_line(tangle) == line
+}
+
+test "a job is found again by its id" (job: Job) { expect Job.from_id(job.id()) == job }
+
+test "an id that names no job is refused" {
+  expect Job.from_id(each("", "office", "office-0", "office-41", "attic-1", "office-1-2")) is none
+}
