@@ -1,0 +1,73 @@
+/* The board's sizes come from layout.stet, in the SVG's units. One of those is --unit wide. */
+.board {
+  position: relative;
+  container-type: inline-size;
+  width: min(100%, max(700px, (100dvh - 190px) * var(--width) / var(--height)));
+  aspect-ratio: var(--width) / var(--height);
+  margin: auto;
+  user-select: none;
+  --unit: calc(100cqw / var(--width));
+}
+
+.board.narrow { width: min(100%, max(340px, (100dvh - 200px) * var(--width) / var(--height))) }
+
+.panel {
+  position: absolute;
+  left: calc(var(--x) * var(--unit));
+  top: calc(var(--y) * var(--unit));
+  display: grid;
+  grid-template-rows: 30% 1fr;
+  width: calc(var(--panel-width) * var(--unit));
+  height: calc(var(--panel-height) * var(--unit));
+  padding: 0 calc(var(--padding) * var(--unit)) calc(var(--lane-gap) * 3 * var(--unit));
+  border-radius: calc(7 * var(--unit));
+  font: 700 calc(14 * var(--unit)) / 1 var(--font-label);
+  background: linear-gradient(#303b47, #222b35);
+  box-shadow: inset 0 1px #ffffff22, inset 0 0 0 1px #ffffff0d, 0 4px 12px #0008;
+  transition: box-shadow 0.25s;
+}
+
+.narrow .panel { font-size: calc(11 * var(--unit)) }
+
+.panel header { display: flex; align-items: center; gap: 0.35em; padding: 0 0.25em; white-space: nowrap }
+.panel.left header { color: var(--hue) }
+.panel .name { margin-right: auto; color: var(--dim-ink) }
+
+.share {
+  display: inline-flex;
+  align-items: center;
+  gap: 0.25em;
+  padding: 0.2em 0.4em;
+  border-radius: 1em;
+  color: var(--hue);
+  background: #0006;
+}
+
+.letters { display: grid; grid-auto-flow: column; grid-auto-columns: 1fr; min-height: 0 }
+
+.letter, .socket {
+  position: relative;
+  display: grid;
+  place-items: center;
+  margin: 0 calc(var(--pitch) * 0.045 * var(--unit));
+  border-radius: calc(5 * var(--unit));
+  font: 700 calc(32 * var(--unit)) / 1 var(--font-label);
+  transition: background-color 0.2s, color 0.2s, box-shadow 0.2s, opacity 0.2s;
+}
+
+.narrow :is(.letter, .socket) { font-size: calc(22 * var(--unit)) }
+
+.letter { color: #171c22; background: color-mix(in oklab, var(--hue) 45%, #f6f1e4); box-shadow: inset 0 -2px #0003 }
+.socket { color: var(--ink); background: #0b0f14; box-shadow: inset 0 2px 5px #000, 0 1px #ffffff1a }
+
+.cables { position: absolute; inset: 0; width: 100%; height: 100%; overflow: visible; pointer-events: none }
+.cables path { fill: none; stroke-linecap: round; stroke-linejoin: round }
+.outline { stroke: #090c10; stroke-width: calc(var(--lane-gap) * 1.25px) }
+.wire { stroke: var(--hue); stroke-width: calc(var(--lane-gap) * 0.75px); transition: stroke 0.25s }
+.gloss { stroke: #fff; stroke-opacity: 0.3; stroke-width: calc(var(--lane-gap) * 0.18px); translate: 0 -0.7px }
+.plug { fill: var(--hue); stroke: #090c10; stroke-width: 2 }
+.tie { stroke: #dfe5ea; stroke-width: calc(var(--lane-gap) * 0.5px); stroke-linecap: round }
+.collar rect { fill: #46525f; stroke: #090c10; stroke-width: 1.5 }
+.collar text { fill: #b5c1cd; font: 700 15px var(--font-label); text-anchor: middle }
+.tag circle { fill: #10151b; stroke: var(--hue); stroke-width: calc(var(--lane-gap) * 0.4px) }
+.tag text { fill: var(--ink); font: 700 calc(var(--lane-gap) * 2.9px) var(--font-label); text-anchor: middle }
