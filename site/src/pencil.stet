@@ -1,0 +1,109 @@
+// The letters that the player has pencilled in on the right, and the cursor. None of this is
+// binding. A word only counts once the game has lit its panel.
+import ./game { Game, Socket }
+import ./tangle { Panel, panel_count }
+
+// `tapped` is the cable whose letter was tapped, if the letter wasn't typed.
+pub data Mark { char: u8, tapped: Int? = none }
+
+pub type Pencil {
+  pub readonly panel: Panel = 0,
+  // The place for the next letter. It's past the end once the whole word has been typed.
+  place: Int = 0,
+  marks: Map<Socket, Mark> = Map(),
+}
+
+pub fn Pencil.new() -> Pencil { Pencil {} }
+
+pub fn Pencil.move_to(edit self, socket: Socket) {
+  @panel = socket.panel
+  @place = socket.place
+}
+
+// Moves to the start of the next dark panel, going down for a step of 1, and up for -1.
+pub fn Pencil.change_panel(edit self, game: Game, step: Int) {
+  for distance in 1..=panel_count {
+    panel = (@panel + step * distance).floor_mod(panel_count)
+    if game.lit[panel] is none {
+      @move_to(Socket { panel, place: 0 })
+      return
+    }
+  }
+}
+
+pub fn Pencil.change_place(edit self, game: Game, step: Int) {
+  from = @cursor(game)?.place else game.tangle.socket_count(@panel)
+  places = @free_places(game)
+  next = if step > 0 {
+    places.first_where(place => place > from)
+  } else {
+    places.last_where(place => place < from)
+  }
+
+  @place = next else from
+}
+
+// The socket that the next letter goes in, unless the word is complete.
+pub fn Pencil.cursor(self, game: Game) -> Socket? {
+  @free_places(game)
+    .first_where(place => place >= @place)
+    .map(place => Socket { panel: @panel, place })
+}
+
+// A mark is forgotten once its socket's cable is known.
+pub fn Pencil.mark_at(self, game: Game, socket: Socket) -> Mark? {
+  if game.char_at(socket) is not none { return none }
+  @marks.get(socket)
+}
+
+pub fn Pencil.char_at(self, game: Game, socket: Socket) -> u8? {
+  game.char_at(socket) else @marks.get(socket)?.char
+}
+
+// A panel's traced and pencilled letters, if together they fill it.
+pub fn Pencil.word(self, game: Game, panel: Panel) -> Text? {
+  var word = ""
+  for place in 0..game.tangle.socket_count(panel) {
+    word.push_char(Char(try @char_at(game, Socket { panel, place })))
+  }
+
+  word
+}
+
+// Some people type a traced letter along with the rest, and some skip it, so both work.
+pub fn Pencil.write(edit self, game: Game, mark: Mark) {
+  if @passes_over(game, mark.char) { return }
+  if @cursor(game) is none {
+    // A letter after a whole word begins the next guess.
+    if @word(game, @panel) is not none { @clear() } else { @place = 0 }
+    if @passes_over(game, mark.char) { return }
+  }
+
+  socket = @cursor(game) else return
+  @marks[socket] = mark
+  @place = socket.place + 1
+}
+
+// Steps over the socket that's next, if this letter is already known to be there.
+pub fn Pencil.passes_over(edit self, game: Game, char: u8) -> Bool {
+  is_known = game.char_at(Socket { panel: @panel, place: @place }) == char
+  if is_known { @place += 1 }
+  is_known
+}
+
+// Erases the letter under the cursor, or else the one before it.
+pub fn Pencil.erase(edit self, game: Game) {
+  if not (@cursor(game) is some(socket) and @marks.has(socket)) { @change_place(game, -1) }
+  if @cursor(game) is some(socket) { _ = @marks.swap_remove(socket) }
+}
+
+pub fn Pencil.clear(edit self) {
+  panel = @panel
+  @marks.retain((socket, _) => socket.panel != panel)
+  @place = 0
+}
+
+fn Pencil.free_places(self, game: Game) -> List<Int> {
+  places = List.filled_by(game.tangle.socket_count(@panel), place => place)
+  places.filter(place => game.char_at(Socket { panel: @panel, place }) is none)
+}
