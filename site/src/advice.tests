@@ -1,0 +1,44 @@
+import ./helpers { sample_game, socket }
+import ./pencil { Mark }
+
+fn pencilled(game: Game, letters: Str) -> Pencil {
+  var pencil = Pencil()
+  for char in letters.bytes { pencil.write(game, Mark { char }) }
+  pencil
+}
+
+fn fault_in(game: Game, letters: Str) -> Fault? { find_fault(game, pencilled(game, letters)) }
+
+// The first panel takes two letters from SLIM and two from LOCK.
+test "each kind of mistake is told apart" {
+  game = sample_game()
+  expect fault_in(game, "") is none and fault_in(game, "SLO") is none
+  expect fault_in(game, "SH") == :no_such_letter('H')
+  expect fault_in(game, "SIM") == :overfilled and fault_in(game, "OO") == :overfilled
+  expect fault_in(game, "LMCK") == :unknown_word("LMCK")
+  expect fault_in(game, "SILO") == :dead_end("SILO")
+}
+
+test "a letter that's known to go elsewhere isn't spare" {
+  var game = sample_game()
+  game.plug(3, "STEM")
+  expect fault_in(game, "M") == :no_such_letter('M')
+  expect fault_in(game, "I") is none
+}
+
+test "a letter that's in two words comes from the one that was tapped, while that fits" {
+  game = sample_game()
+  var pencil = Pencil()
+  pencil.write(game, Mark { char: 'L', tapped: 4 })
+  expect likely_links(game, pencil)?.map(link => link.cable) == [4]
+  for char in "CK".bytes { pencil.write(game, Mark { char }) }
+  expect likely_links(game, pencil)?.map(link => link.cable) == [1, 6, 7]
+}
+
+test "what a panel needs leaves out its traced cables" {
+  var game = sample_game()
+  expect needs(game, 0) == "Panel 1 needs 2 letters from SLIM and 2 from LOCK."
+  game.trace(:right(socket(0, 2)))
+  expect needs(game, 0) == "Panel 1 still needs 1 letter from SLIM and 2 from LOCK."
+  expect listed(["A", "B", "C"]) == "A, B and C"
+}
