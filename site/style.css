@@ -1,5 +1,6 @@
 @import "stet/look";
 @import "./styles/board.css";
+@import "./styles/bench.css";
 
 @palette { color: #3ddc97; gray: cool }
 

@@ -1,6 +1,8 @@
 // The board: four labeled panels, four blank ones, and the cables between them.
 import icons { Icon }
+import ./advice
 import ./cables_view { Cables }
+import ./game { Socket }
 import ./layout { Side }
 import ./tangle { Panel, panel_count }
 import ./workbench
@@ -34,24 +36,61 @@ view Plate(side: Side, panel: Panel, children: view(), ...section) {
 }
 
 view LeftPanel(panel: Panel) {
+  live to = workbench.pencil.panel
+  live count = advice.hidden_count(workbench.game, panel, @to)
+
   <Plate
     side={:left}
     panel={panel}
     class="from-{panel}"
     aria-label={workbench.tangle.left_word(panel)}
   >
-    <header><Emblem from={panel}/></header>
-    <div class="letters">
-      for cable in workbench.tangle.cables_from(panel) {
-        <span class="letter">"{Char(workbench.tangle.letters[cable].char)}"</span>
+    <header>
+      <Emblem from={panel}/>
+      if @count > 0 {
+        <span class="sends">"sends {@count} to panel {@to + 1}"</span>
       }
+    </header>
+    <div class="letters">
+      for cable in workbench.tangle.cables_from(panel) { <LeftLetter cable={cable}/> }
     </div>
   </Plate>
 }
 
+view LeftLetter(cable: Int) {
+  live letter = workbench.tangle.letters[cable]
+  live goes_to = workbench.game.link_at(:left(cable))?.socket.panel
+  live name = "{Char(@letter.char)} of {workbench.tangle.left_word(@letter.panel)}"
+
+  <button
+    class="plain letter"
+    id="letter-{cable}"
+    class.offered={advice.might_reach(workbench.game, cable, workbench.pencil.panel)}
+    class.taken={@goes_to is none and workbench.likely_links.any(link => link.cable == cable)}
+    class.known={@goes_to is not none}
+    aria-label={if @goes_to is some(to) { "{@name}, goes to panel {to + 1}" } else { @name }}
+    on.click={workbench.press_letter(cable)}
+  >
+    "{Char(@letter.char)}"
+    if @goes_to is some(to) { <small>"{to + 1}"</small> }
+  </button>
+}
+
 view RightPanel(panel: Panel) {
-  <Plate side={:right} panel={panel} id="panel-{panel + 1}" aria-label="Panel {panel + 1}">
+  live is_lit = workbench.game.lit[panel] is not none
+  live is_chosen = workbench.pencil.panel == panel and not @is_lit
+
+  <Plate
+    side={:right}
+    panel={panel}
+    id="panel-{panel + 1}"
+    class.lit={@is_lit}
+    class.chosen={@is_chosen}
+    class.faulty={@is_chosen and workbench.fault is not none}
+    aria-label="Panel {panel + 1}{if @is_lit { ", solved" } else { "" }}"
+  >
     <header>
+      <span class="lamp"></span>
       <span class="name">"{panel + 1}"</span>
       for from in 0..panel_count if workbench.tangle.bundles[from][panel] > 0 {
         <span class="share from-{from}">
@@ -62,10 +101,37 @@ view RightPanel(panel: Panel) {
       }
     </header>
     <div class="letters">
-      for _ in 0..workbench.tangle.socket_count(panel) { <span class="socket"></span> }
+      for place in 0..workbench.tangle.socket_count(panel) {
+        <RightLetter socket={Socket { panel, place }}/>
+      }
     </div>
   </Plate>
 }
+
+view RightLetter(socket: Socket) {
+  live char = workbench.pencil.char_at(workbench.game, socket)
+  live shown = @char.map(char => "{Char(char)}")
+  live known = workbench.game.link_at(:right(socket))
+  live link = workbench.likely_links.first_where(link => link.socket == socket)
+  live from = (if @known is none { @link } else { @known }).map(
+    link => workbench.tangle.letters[link.cable].panel
+  )
+
+  <button
+    class="plain socket from-{@from else -1}"
+    id={socket_id(socket)}
+    class.known={@known is not none}
+    class.cursor={workbench.cursor == socket}
+    style.--place={socket.place}
+    aria-label="Panel {socket.panel + 1}, letter {socket.place + 1}: {@shown else "blank"}"
+    on.focus={workbench.select(socket)}
+    on.click={workbench.select(socket)}
+  >
+    {@shown else ""}
+  </button>
+}
+
+pub fn socket_id(socket: Socket) -> HtmlName { "socket-{socket.panel + 1}-{socket.place + 1}" }
 
 // Each left-hand panel has a shape as well as a color, for those who can't tell the colors apart.
 pub view Emblem(from: Panel) {

@@ -8,13 +8,16 @@ import ./workbench
 pub view Cables() {
   live layout = workbench.layout
 
+  // The chosen panel's bundles are lifted to the top of the heap.
+  live bundles = workbench.bundles.sorted_by(bundle => bundle.to == workbench.pencil.panel)
+
   <svg class="cables" viewBox="0 0 {@layout.width} {@layout.height()}" aria-hidden="true">
     for side in Side.all {
       for panel in 0..panel_count {
         for place in 0..@layout.word_size { <Tail side={side} panel={panel} place={place}/> }
       }
     }
-    for bundle in workbench.bundles key (bundle.from, bundle.to) { <Strands bundle={bundle}/> }
+    for bundle in @bundles key (bundle.from, bundle.to) { <Strands bundle={bundle}/> }
     for side in Side.all {
       for panel in 0..panel_count { <Collar side={side} panel={panel}/> }
     }
@@ -30,7 +33,10 @@ view Tail(side: Side, panel: Panel, place: Int) {
 }
 
 view Strands(bundle: Bundle) {
-  <g class="bundle from-{bundle.from} to-{bundle.to}">
+  <g
+    class="bundle from-{bundle.from} to-{bundle.to}"
+    class.aside={bundle.to != workbench.pencil.panel}
+  >
     for index, strand in bundle.strands key index { <Wire d={curves.path(strand)}/> }
     if bundle.strands.size > 1 {
       for sixth in 1..6 {
@@ -78,7 +84,11 @@ view Collar(side: Side, panel: Panel) {
 view Tag(bundle: Bundle) {
   live point = bundle.spine[bundle.tag_at]
 
-  <g class="tag from-{bundle.from} to-{bundle.to}" transform="translate({@point.x} {@point.y})">
+  <g
+    class="tag from-{bundle.from} to-{bundle.to}"
+    class.aside={bundle.to != workbench.pencil.panel}
+    transform="translate({@point.x} {@point.y})"
+  >
     <circle r={workbench.layout.lane_gap * 2.3}/>
     <text dy="0.35em">"{bundle.strands.size}"</text>
   </g>

@@ -1,8 +1,11 @@
 // The job that's open, and all that the player can do to it.
+import ./advice
 import ./curves
-import ./game { Game }
+import ./game { Game, Socket }
 import ./jobs { Job }
 import ./layout { Layout }
+import ./pencil { Mark, Pencil }
+import ./tangle { panel_count }
 
 const narrow_window = 700
 
@@ -10,7 +13,12 @@ pub var job = Job { room: :office, number: 1 }
 pub var is_narrow = Window.size().0 < narrow_window
 
 pub live tangle = @job.tangle()
-pub live game = Game.start(@tangle) else panic("every job has an answer")
+pub var game = Game.start(@tangle) else panic("every job has an answer")
+pub var pencil = Pencil()
+
+pub live cursor = @pencil.cursor(@game)
+pub live fault = advice.find_fault(@game, @pencil)
+pub live likely_links = advice.likely_links(@game, @pencil) else []
 
 pub live layout = if @is_narrow {
   Layout.narrow(@job.room.word_size)
@@ -25,4 +33,32 @@ task follow_window {
     await Window.wait_for(["resize"])
     @is_narrow = Window.size().0 < narrow_window
   }
+}
+
+pub fn select(socket: Socket) {
+  if @game.lit[socket.panel] is none and @cursor != socket { @pencil.move_to(socket) }
+}
+
+pub fn write(mark: Mark) {
+  if @game.is_won() { return }
+  @pencil.write(@game, mark)
+  light_finished_panels()
+}
+
+// A letter on the left can be tapped instead of typed.
+pub fn press_letter(cable: Int) {
+  write(Mark { char: @tangle.letters[cable].char, tapped: cable })
+}
+
+pub fn erase() { @pencil.erase(@game) }
+pub fn clear() { @pencil.clear() }
+pub fn change_panel(step: Int) { @pencil.change_panel(@game, step) }
+pub fn change_place(step: Int) { @pencil.change_place(@game, step) }
+
+fn light_finished_panels() {
+  for panel in 0..panel_count {
+    if @pencil.word(@game, panel) is some(word) { @game.plug(panel, word) }
+  }
+
+  if @game.lit[@pencil.panel] is not none { @pencil.change_panel(@game, 1) }
 }

@@ -49,6 +49,11 @@
   position: relative;
   display: grid;
   place-items: center;
+  width: auto;
+  min-width: 0;
+  min-height: 0;
+  padding: 0;
+  touch-action: manipulation;
   margin: 0 calc(var(--pitch) * 0.045 * var(--unit));
   border-radius: calc(5 * var(--unit));
   font: 700 calc(32 * var(--unit)) / 1 var(--font-label);
@@ -57,8 +62,72 @@
 
 .narrow :is(.letter, .socket) { font-size: calc(22 * var(--unit)) }
 
-.letter { color: #171c22; background: color-mix(in oklab, var(--hue) 45%, #f6f1e4); box-shadow: inset 0 -2px #0003 }
-.socket { color: var(--ink); background: #0b0f14; box-shadow: inset 0 2px 5px #000, 0 1px #ffffff1a }
+/* A letter on the left is bright if it might go to the chosen panel. */
+.letter {
+  color: color-mix(in oklab, var(--hue) 55%, white);
+  background: color-mix(in oklab, var(--hue) 20%, #1c242d);
+  box-shadow: inset 0 -2px #0003;
+}
+
+.letter.offered { color: #171c22; background: color-mix(in oklab, var(--hue) 60%, #f6f1e4) }
+.letter.offered:hover { background: color-mix(in oklab, var(--hue) 35%, white) }
+.letter.taken { color: var(--hue); background: #10151b; box-shadow: inset 0 0 0 2px var(--hue) }
+.letter.taken:hover { background: #10151b }
+.letter.known { color: #8693a0; background: #1a212a; box-shadow: none }
+
+.letter small {
+  position: absolute;
+  top: 0.25em;
+  right: 0.3em;
+  font-size: 0.38em;
+  color: var(--hue);
+}
+
+.sends { margin-left: auto; font-weight: 400 }
+
+.socket {
+  color: var(--hue, var(--ink));
+  background: #0b0f14;
+  box-shadow: inset 0 2px 5px #000, 0 1px #ffffff1a;
+}
+
+.socket.known { color: #171c22; background: color-mix(in oklab, var(--hue) 60%, #f6f1e4); box-shadow: none }
+.socket.cursor { outline: none; box-shadow: inset 0 0 0 2px var(--ink) }
+
+.socket.cursor:empty::after {
+  content: "";
+  width: 45%;
+  height: 3px;
+  margin-top: 0.7em;
+  background: var(--ink);
+  animation: blink 1.1s steps(1) infinite;
+}
+
+.lamp { width: 0.7em; height: 0.7em; border-radius: 50%; background: #0b0f14; box-shadow: 0 1px #ffffff22 }
+
+.panel.chosen { box-shadow: 0 0 0 2px #cfd9e3, 0 4px 18px #000a }
+.chosen .name { color: var(--ink) }
+.panel.faulty { box-shadow: 0 0 0 2px var(--alarm), 0 4px 18px #000a; animation: shake 0.3s }
+.faulty .lamp { background: var(--alarm); box-shadow: 0 0 8px var(--alarm) }
+
+.panel.lit { box-shadow: 0 0 0 1px var(--lamp), 0 0 28px #5cf2a540 }
+.lit .lamp { background: var(--lamp); box-shadow: 0 0 10px 2px var(--lamp) }
+
+.lit .socket {
+  color: #06281a;
+  background: linear-gradient(#c9ffe4, var(--lamp));
+  box-shadow: 0 0 14px #5cf2a577;
+  cursor: default;
+  animation: power-on 0.5s calc(var(--place) * 70ms) backwards;
+}
+
+@keyframes blink { 50% { opacity: 0 } }
+@keyframes shake { 25% { translate: -4px } 75% { translate: 4px } }
+@keyframes power-on { 0%, 40% { filter: brightness(0.35) } 20%, 60% { filter: brightness(1.4) } }
+
+@media (prefers-reduced-motion) {
+  .board *, .board *::after { animation: none !important }
+}
 
 .cables { position: absolute; inset: 0; width: 100%; height: 100%; overflow: visible; pointer-events: none }
 .cables path { fill: none; stroke-linecap: round; stroke-linejoin: round }
@@ -71,3 +140,10 @@
 .collar text { fill: #b5c1cd; font: 700 15px var(--font-label); text-anchor: middle }
 .tag circle { fill: #10151b; stroke: var(--hue); stroke-width: calc(var(--lane-gap) * 0.4px) }
 .tag text { fill: var(--ink); font: 700 calc(var(--lane-gap) * 2.9px) var(--font-label); text-anchor: middle }
+
+/* The bundles for the other panels are dimmed. They stay opaque, so that they still lie in a heap. */
+.aside .wire { stroke: color-mix(in oklab, var(--hue) 45%, #151c24) }
+.aside .gloss { stroke-opacity: 0.1 }
+.aside .tie { stroke: #76828e }
+.tag.aside circle { stroke: color-mix(in oklab, var(--hue) 55%, #151c24) }
+.tag.aside text { fill: var(--dim-ink) }

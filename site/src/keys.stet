@@ -1,0 +1,45 @@
+// The keyboard. Letters are written into the chosen panel, so no shortcut is a letter.
+import widgets/shortcuts { Command }
+import ./board_view { socket_id }
+import ./pencil { Mark }
+import ./workbench
+
+pub type Action = erase | clear | panel_above | panel_below | place_before | place_after
+
+pub const commands: List<Command<Action>> = [
+  Command { id: :panel_above, label: "Panel above", keys: "up" },
+  Command { id: :panel_below, label: "Panel below", keys: "down" },
+  Command { id: :place_before, label: "Letter before", keys: "left" },
+  Command { id: :place_after, label: "Letter after", keys: "right" },
+  Command { id: :erase, label: "Erase a letter", keys: "backspace" },
+  Command { id: :clear, label: "Clear the panel", keys: "escape" },
+]
+
+var listener = shortcuts.Listener()
+
+pub fn press(event: KeyEvent) {
+  if typed_letter(event) is some(char) {
+    workbench.write(Mark { char })
+  } else {
+    run(@listener.press(event, commands) else return)
+  }
+
+  if workbench.cursor is some(socket) { Window.focus(socket_id(socket)) }
+}
+
+fn typed_letter(event: KeyEvent) -> u8? {
+  if event.ctrl or event.meta or event.alt or event.key.size != 1 { return none }
+  char = event.key.upper_ascii()[0]
+  if char is 'A'..='Z' { char } else { none }
+}
+
+fn run(action: Action) {
+  match action {
+    :erase => workbench.erase()
+    :clear => workbench.clear()
+    :panel_above => workbench.change_panel(-1)
+    :panel_below => workbench.change_panel(1)
+    :place_before => workbench.change_place(-1)
+    :place_after => workbench.change_place(1)
+  }
+}

@@ -1,0 +1,17 @@
+import test_tabs { BrowserTab, css, open_tab }
+
+// This is RIND CHEF WELD WEEP, and its only answer is CHEW DEEP FERN WILD.
+pub fn open_office() -> BrowserTab { open_tab("/?job=office-1") }
+
+pub fn type_word(tab: BrowserTab, word: Str) {
+  for char in word.chars { tab.press("{char}") }
+}
+
+// A right-hand panel's letters, with a dot for each blank.
+pub fn read_panel(tab: BrowserTab, number: Int) -> Text {
+  tab.texts(css("#panel-{number} .socket"))
+    .map(text => if text.is_empty() { "." } else { text })
+    .join("")
+}
+
+pub fn advice_line(tab: BrowserTab) -> Text { tab.texts(css(".advice p")).join("") }

@@ -1,0 +1,26 @@
+.bench {
+  display: flex;
+  align-items: center;
+  gap: 10px 20px;
+  min-height: 76px;
+  padding: 10px 18px;
+  border: 1px solid #ffffff14;
+  border-radius: 12px;
+  background: #161d26;
+}
+
+.advice { flex: 1 }
+.advice p { margin: 0; font-size: 1.1rem; font-weight: 600 }
+.advice small { display: block; color: var(--dim-ink); font-size: 0.9rem }
+.advice .fault { color: var(--alarm) }
+
+.tools { display: flex; align-items: center; gap: 8px }
+.tools button { min-height: 44px }
+
+@media (width < 700px) {
+  .bench { flex-direction: column; align-items: stretch; padding: 10px 12px }
+  .advice { min-height: 5em }
+  .advice p { font-size: 0.95rem; line-height: 1.3 }
+  .advice small { font-size: 0.8rem; line-height: 1.3 }
+  .tools button { flex: 1 }
+}
