@@ -1,49 +1,117 @@
 // The SVG that lies over the panels: the bundles, and the cables that lead to them.
 import math { pi }
-import ./curves { Bundle }
+import ./advice
+import ./curves { Bundle, Curve }
+import ./game { Game, Link, Socket }
 import ./layout { Layout, Point, Side }
 import ./tangle { Panel, panel_count }
 import ./workbench
 
 pub view Cables() {
   live layout = workbench.layout
+  live game = workbench.game
 
   // The chosen panel's bundles are lifted to the top of the heap.
-  live bundles = workbench.bundles.sorted_by(bundle => bundle.to == workbench.pencil.panel)
+  live bundles = workbench.bundles
+    .filter(
+      bundle => @game.lit[bundle.to] is none
+        or advice.hidden_count(@game, bundle.from, bundle.to) > 0
+    )
+    .sorted_by(bundle => bundle.to == workbench.pencil.panel)
 
   <svg class="cables" viewBox="0 0 {@layout.width} {@layout.height()}" aria-hidden="true">
-    for side in Side.all {
-      for panel in 0..panel_count {
-        for place in 0..@layout.word_size { <Tail side={side} panel={panel} place={place}/> }
-      }
+    for link in @game.shown if @game.lit[link.socket.panel] is not none key link.cable {
+      <ShownCable link={link}/>
     }
+    for panel in 0..panel_count { <HiddenTails panel={panel}/> }
     for bundle in @bundles key (bundle.from, bundle.to) { <Strands bundle={bundle}/> }
     for side in Side.all {
       for panel in 0..panel_count { <Collar side={side} panel={panel}/> }
     }
-    for bundle in workbench.bundles key (bundle.from, bundle.to) { <Tag bundle={bundle}/> }
+    for link in @game.shown if @game.lit[link.socket.panel] is none key link.cable {
+      <ShownCable link={link}/>
+    }
+    for bundle in @bundles key (bundle.from, bundle.to) { <Tag bundle={bundle}/> }
   </svg>
 }
 
-view Tail(side: Side, panel: Panel, place: Int) {
-  <g class="tail from-{panel}" class.unknown={side == :right}>
-    <Wire d={curves.path(curves.tail(workbench.layout, side, panel, place))}/>
-    <Plug at={workbench.layout.jack(side, panel, place)}/>
+view HiddenTails(panel: Panel) {
+  <g class="from-{panel}">
+    for place, cable in workbench.tangle.cables_from(panel)
+        if workbench.game.link_at(:left(cable)) is none
+        key place {
+      <Tail side={:left} panel={panel} place={place}/>
+    }
+  </g>
+  <g class="unknown">
+    for place in 0..workbench.tangle.socket_count(panel)
+        if workbench.game.link_at(:right(Socket { panel, place })) is none {
+      <Tail side={:right} panel={panel} place={place}/>
+    }
   </g>
 }
 
+view Tail(side: Side, panel: Panel, place: Int) {
+  <Wire d={curves.path(curves.tail(workbench.layout, side, panel, place))}/>
+  <Plug at={workbench.layout.jack(side, panel, place)}/>
+}
+
+// A bundle's first strands are those that have been shown, which ShownCable draws.
 view Strands(bundle: Bundle) {
+  live first_hidden =
+    bundle.strands.size - advice.hidden_count(workbench.game, bundle.from, bundle.to)
+
   <g
     class="bundle from-{bundle.from} to-{bundle.to}"
     class.aside={bundle.to != workbench.pencil.panel}
   >
-    for index, strand in bundle.strands key index { <Wire d={curves.path(strand)}/> }
+    for index, strand in bundle.strands if index >= @first_hidden key index {
+      <Wire d={curves.path(strand)}/>
+    }
     if bundle.strands.size > 1 {
       for sixth in 1..6 {
         <Tie bundle={bundle} at={bundle.spine.size * sixth / 6}/>
       }
     }
   </g>
+}
+
+view ShownCable(link: Link) {
+  live layout = workbench.layout
+  live from = workbench.tangle.letters[link.cable].panel
+  live place = link.cable - workbench.tangle.cables_from(@from)[0]
+  live is_lit = workbench.game.lit[link.socket.panel] is not none
+  live progress = workbench.combing[link.socket.panel]
+  live tangled = curves.tangled(
+    @layout,
+    @from,
+    @place,
+    strand_of(link, workbench.game, workbench.bundles),
+    link.socket,
+  )
+  live combed = curves.combed(@layout, @from, @place, link.socket)
+  live d = curves.path(curves.being_combed(@tangled, @combed, @progress))
+
+  <g
+    id="cable-{link.cable}"
+    class="from-{@from} {if @is_lit { "combed" } else { "traced" }}"
+    class.aside={@progress == 1.0 and not workbench.game.is_won()}
+  >
+    <Wire d={@d}/>
+    <path class="signal" d={@d} pathLength="100" style.--place={link.cable}/>
+    <Plug at={@layout.jack(:left, @from, @place)}/>
+    <Plug at={@layout.jack(:right, link.socket.panel, link.socket.place)}/>
+  </g>
+}
+
+fn strand_of(link: Link, game: Game, bundles: [Bundle]) -> Curve {
+  (from, to) = (game.tangle.letters[link.cable].panel, link.socket.panel)
+  bundle = bundles.first_where(it => it.from == from and it.to == to)
+    else panic("every cable is in a bundle")
+  fellows = game.shown.filter(
+    other => other.socket.panel == to and game.tangle.letters[other.cable].panel == from
+  )
+  bundle.strands[fellows.find(link) else panic("the cable has been shown")]
 }
 
 view Wire(d: Str) {
@@ -74,10 +142,17 @@ view Collar(side: Side, panel: Panel) {
   live middle = @layout.collar(side, panel)
   live width = @layout.collar_width
   live height = @layout.collar_height()
+  live hides_a_cable = any other in 0..panel_count {
+    (if side == :left {
+      advice.hidden_count(workbench.game, panel, other)
+    } else {
+      advice.hidden_count(workbench.game, other, panel)
+    }) > 0
+  }
 
   <g class="collar" transform="translate({@middle.x} {@middle.y})">
     <rect x={-@width / 2.0} y={-@height / 2.0} width={@width} height={@height} rx={@width / 3.5}/>
-    if not workbench.is_narrow { <text dy="0.35em">"?"</text> }
+    if @hides_a_cable and not workbench.is_narrow { <text dy="0.35em">"?"</text> }
   </g>
 }
 

@@ -1,6 +1,7 @@
-// The shapes of the cables. These know only the bundles' sizes, so they can't give an answer away.
+// The shapes of the cables. The knot depends only on the bundles' sizes, so it gives nothing away.
 import math { pi, tau }
 import random { Rng }
+import ./game { Socket }
 import ./layout { Layout, Point, Side }
 import ./tangle { Panel, Tangle, panel_count }
 
@@ -144,6 +145,46 @@ pub fn tail(layout: Layout, side: Side, panel: Panel, place: Int) -> Curve {
     along = F64(step) / F64(tail_steps)
     bezier(jack, below, Point { x: jack.x + (lane.x - jack.x) * 0.4, y: below.y }, lane, along)
   })
+}
+
+// A whole cable as it lies in the tangle, following one of its bundle's strands.
+pub fn tangled(layout: Layout, from: Panel, place: Int, strand: Curve, socket: Socket) -> Curve {
+  tail(layout, :left, from, place)
+    + strand
+    + tail(layout, :right, socket.panel, socket.place).reversed()
+}
+
+// The same cable once it's combed. It has as many points, so that one can ease into the other.
+pub fn combed(layout: Layout, from: Panel, place: Int, socket: Socket) -> Curve {
+  start = layout.lane_of(:left, from, place)
+  end = layout.lane_of(:right, socket.panel, socket.place)
+  past_start = Point { ..start, x: start.x + layout.collar_width }
+  before_end = Point { ..end, x: end.x - layout.collar_width }
+  middle = List.filled_by(
+    spine_steps + 1,
+    step => past_start.toward(before_end, F64(step) / F64(spine_steps)),
+  )
+  neat_tail(layout, :left, from, place)
+    + middle
+    + neat_tail(layout, :right, socket.panel, socket.place).reversed()
+}
+
+// It drops to its own lane, turns a tight corner and runs level.
+fn neat_tail(layout: Layout, side: Side, panel: Panel, place: Int) -> Curve {
+  jack = layout.jack(side, panel, place)
+  lane = layout.lane_of(side, panel, place)
+  corner = Point { x: jack.x, y: lane.y }
+  List.filled_by(
+    tail_steps + 1,
+    step => bezier(jack, corner, corner, lane, F64(step) / F64(tail_steps)),
+  )
+}
+
+// A cable that's part way through being combed. It overshoots a little, like a plucked string.
+pub fn being_combed(tangled: [Point], combed: [Point], progress: F64) -> Curve {
+  pull = progress * progress * (3.0 - 2.0 * progress)
+  slack = (1.0 - pull) * (1.5 * pi * pull * pull).cos()
+  List.filled_by(combed.size, at => combed[at].toward(tangled[at], slack))
 }
 
 fn bezier(a: Point, b: Point, c: Point, d: Point, along: F64) -> Point {

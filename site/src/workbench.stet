@@ -8,6 +8,7 @@ import ./pencil { Mark, Pencil }
 import ./tangle { panel_count }
 
 const narrow_window = 700
+const combing_ms = 1300.0
 
 pub var job = Job { room: :office, number: 1 }
 pub var is_narrow = Window.size().0 < narrow_window
@@ -32,6 +33,24 @@ task follow_window {
   loop {
     await Window.wait_for(["resize"])
     @is_narrow = Window.size().0 < narrow_window
+  }
+}
+
+// How far each right-hand panel's cables have been combed, from 0 to 1.
+pub var combing = [0.0; panel_count]
+
+task comb {
+  run while any panel in 0..panel_count { @game.lit[panel] is not none and @combing[panel] < 1.0 }
+
+  is_instant = Window.matches_media("(prefers-reduced-motion: reduce)")
+  var last_frame = await Window.next_frame()
+  loop {
+    now = await Window.next_frame()
+    step = if is_instant { 1.0 } else { (now - last_frame) / combing_ms }
+    last_frame = now
+    for panel in 0..panel_count {
+      if @game.lit[panel] is not none { @combing[panel] = min(@combing[panel] + step, 1.0) }
+    }
   }
 }
 

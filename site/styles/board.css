@@ -142,8 +142,23 @@
 .tag text { fill: var(--ink); font: 700 calc(var(--lane-gap) * 2.9px) var(--font-label); text-anchor: middle }
 
 /* The bundles for the other panels are dimmed. They stay opaque, so that they still lie in a heap. */
-.aside .wire { stroke: color-mix(in oklab, var(--hue) 45%, #151c24) }
+.aside .wire { stroke: color-mix(in oklab, var(--hue) 60%, #151c24) }
 .aside .gloss { stroke-opacity: 0.1 }
 .aside .tie { stroke: #76828e }
 .tag.aside circle { stroke: color-mix(in oklab, var(--hue) 55%, #151c24) }
 .tag.aside text { fill: var(--dim-ink) }
+
+/* A signal runs along each traced cable, and along all of them once the job is done. */
+.signal {
+  stroke: #fff;
+  stroke-width: calc(var(--lane-gap) * 0.5px);
+  stroke-dasharray: 3 130;
+  stroke-dashoffset: 5;
+}
+
+.traced .outline { stroke: #fff; stroke-width: calc(var(--lane-gap) * 1.2px) }
+.traced .signal { animation: signal 2.6s linear infinite }
+.combed:not(.aside) .signal { animation: signal 3s calc(var(--place) * 0.37s) linear infinite }
+.combed.aside .wire { stroke: color-mix(in oklab, var(--hue) 55%, #151c24) }
+
+@keyframes signal { to { stroke-dashoffset: -125 } }
