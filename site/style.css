@@ -10,6 +10,7 @@
   --dim-ink: #9aa8b6;
   --lamp: #5cf2a5;
   --alarm: #ff8f8f;
+  --probe: #ffd98a;
   --font-label: ui-monospace, "SF Mono", "Cascadia Mono", Menlo, Consolas, "DejaVu Sans Mono", monospace;
 }
 
@@ -40,6 +41,14 @@ body {
 
 .top { display: flex; align-items: center; gap: 8px }
 .top h1 { margin: 0 auto 0 0; font: 700 1.15rem var(--font-label); letter-spacing: 0.04em; text-transform: uppercase }
+
+.meter { display: flex; gap: 18px; margin: 0; padding: 7px 14px; border-radius: 8px; background: #070a0e; box-shadow: 0 1px #ffffff1a }
+.meter div { display: flex; align-items: baseline; gap: 7px }
+.meter dt { color: var(--dim-ink); font-size: 0.8rem; font-weight: 400 }
+.meter dd { margin: 0; font: 700 1.05rem var(--font-label) }
+.meter .pay { color: var(--lamp); animation: debit 0.8s }
+
+@keyframes debit { from { color: var(--probe) } }
 
 @media (width < 700px) {
   .room { gap: 8px; padding: 8px 5px }

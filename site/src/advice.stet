@@ -77,6 +77,13 @@ pub fn explain(fault: Fault, game: Game, panel: Panel) -> Text {
   }
 }
 
+pub fn describe_trace(game: Game, link: Link) -> Text {
+  letter = game.tangle.letters[link.cable]
+  ordinal = ["first", "second", "third", "fourth", "fifth"][link.socket.place]
+  source = "{Char(letter.char)} of {game.tangle.left_word(letter.panel)}"
+  "The {source} is the {ordinal} letter of panel {link.socket.panel + 1}."
+}
+
 // A sentence such as "Panel 1 needs 2 letters from CHEF and 1 from WEEP."
 pub fn needs(game: Game, to: Panel) -> Text {
   var parts = List<Text>()

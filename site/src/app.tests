@@ -62,10 +62,11 @@ test "the arrows, Backspace and Escape edit the panels, and the browser keeps it
   expect read_panel(tab, 4) == "...."
 }
 
-test "a lit panel can't be chosen or typed over" {
+test "a lit panel can't be typed over, and its letters can't be tapped in again" {
   tab = open_office()
   type_word(tab, "chew")
   tab.click("Panel 1, letter 1: C")
+  tab.click("W of WEEP, goes to panel 1")
   type_word(tab, "d")
   expect read_panel(tab, 1) == "CHEW" and read_panel(tab, 2) == "D..."
 }

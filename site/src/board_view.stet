@@ -12,6 +12,7 @@ pub view Board() {
 
   <div
     class="board"
+    class.probing={workbench.is_probing}
     class.narrow={workbench.is_narrow}
     style.--width={@layout.width}
     style.--height={@layout.height()}
@@ -125,7 +126,7 @@ view RightLetter(socket: Socket) {
     style.--place={socket.place}
     aria-label="Panel {socket.panel + 1}, letter {socket.place + 1}: {@shown else "blank"}"
     on.focus={workbench.select(socket)}
-    on.click={workbench.select(socket)}
+    on.click={workbench.press_socket(socket)}
   >
     {@shown else ""}
   </button>

@@ -4,7 +4,7 @@ import ./board_view { socket_id }
 import ./pencil { Mark }
 import ./workbench
 
-pub type Action = erase | clear | panel_above | panel_below | place_before | place_after
+pub type Action = probe | erase | cancel | panel_above | panel_below | place_before | place_after
 
 pub const commands: List<Command<Action>> = [
   Command { id: :panel_above, label: "Panel above", keys: "up" },
@@ -12,7 +12,8 @@ pub const commands: List<Command<Action>> = [
   Command { id: :place_before, label: "Letter before", keys: "left" },
   Command { id: :place_after, label: "Letter after", keys: "right" },
   Command { id: :erase, label: "Erase a letter", keys: "backspace" },
-  Command { id: :clear, label: "Clear the panel", keys: "escape" },
+  Command { id: :cancel, label: "Clear the panel, or stop tracing", keys: "escape" },
+  Command { id: :probe, label: "Trace a cable, which Enter then picks", keys: "/" },
 ]
 
 var listener = shortcuts.Listener()
@@ -36,7 +37,8 @@ fn typed_letter(event: KeyEvent) -> u8? {
 fn run(action: Action) {
   match action {
     :erase => workbench.erase()
-    :clear => workbench.clear()
+    :cancel => workbench.cancel()
+    :probe => workbench.toggle_probe()
     :panel_above => workbench.change_panel(-1)
     :panel_below => workbench.change_panel(1)
     :place_before => workbench.change_place(-1)

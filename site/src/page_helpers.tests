@@ -15,3 +15,11 @@ pub fn read_panel(tab: BrowserTab, number: Int) -> Text {
 }
 
 pub fn advice_line(tab: BrowserTab) -> Text { tab.texts(css(".advice p")).join("") }
+
+pub fn trace_end(tab: BrowserTab, target: Str) {
+  tab.click("Trace a cable · $10")
+  tab.click(target)
+}
+
+// The number of traces, and the pay.
+pub fn read_meter(tab: BrowserTab) -> List<Text> { tab.texts(css(".meter dd")) }

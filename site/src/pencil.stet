@@ -11,6 +11,8 @@ pub type Pencil {
   // The place for the next letter. It's past the end once the whole word has been typed.
   place: Int = 0,
   marks: Map<Socket, Mark> = Map(),
+  // A word that ends in traced letters lights before they're typed. These are those letters.
+  overrun: List<u8> = [],
 }
 
 pub fn Pencil.new() -> Pencil { Pencil {} }
@@ -18,6 +20,16 @@ pub fn Pencil.new() -> Pencil { Pencil {} }
 pub fn Pencil.move_to(edit self, socket: Socket) {
   @panel = socket.panel
   @place = socket.place
+  @overrun = []
+}
+
+// Moves on from a panel that has lit. If the player goes on to type the rest of its word, those
+// letters are dropped, and don't spill into the next panel.
+pub fn Pencil.leave_lit_panel(edit self, game: Game, was_typing: Bool) {
+  word = game.lit[@panel] else return
+  rest = word.bytes[@place..].map(char => char)
+  @change_panel(game, 1)
+  if was_typing { @overrun = rest }
 }
 
 // Moves to the start of the next dark panel, going down for a step of 1, and up for -1.
@@ -72,6 +84,12 @@ pub fn Pencil.word(self, game: Game, panel: Panel) -> Text? {
 
 // Some people type a traced letter along with the rest, and some skip it, so both work.
 pub fn Pencil.write(edit self, game: Game, mark: Mark) {
+  if @overrun.first() == mark.char and mark.tapped is none {
+    _ = @overrun.remove(0)
+    return
+  }
+
+  @overrun = []
   if @passes_over(game, mark.char) { return }
   if @cursor(game) is none {
     // A letter after a whole word begins the next guess.
@@ -85,7 +103,7 @@ pub fn Pencil.write(edit self, game: Game, mark: Mark) {
 }
 
 // Steps over the socket that's next, if this letter is already known to be there.
-pub fn Pencil.passes_over(edit self, game: Game, char: u8) -> Bool {
+fn Pencil.passes_over(edit self, game: Game, char: u8) -> Bool {
   is_known = game.char_at(Socket { panel: @panel, place: @place }) == char
   if is_known { @place += 1 }
   is_known

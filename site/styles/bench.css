@@ -24,3 +24,7 @@
   .advice small { font-size: 0.8rem; line-height: 1.3 }
   .tools button { flex: 1 }
 }
+
+.probe { color: var(--probe); border-color: #ffd98a55; background: #ffd98a14 }
+.probe[aria-pressed="true"] { color: #241a03; background: var(--probe) }
+.advice .probing { color: var(--probe) }

@@ -103,6 +103,9 @@
   animation: blink 1.1s steps(1) infinite;
 }
 
+.probing :is(.letter, .socket):not(.known) { cursor: crosshair; outline: 2px dashed #ffd98a99; outline-offset: 0 }
+.probing :is(.letter, .socket):not(.known):is(:hover, :focus-visible) { outline: 3px solid var(--probe) }
+
 .lamp { width: 0.7em; height: 0.7em; border-radius: 50%; background: #0b0f14; box-shadow: 0 1px #ffffff22 }
 
 .panel.chosen { box-shadow: 0 0 0 2px #cfd9e3, 0 4px 18px #000a }
