@@ -4,16 +4,17 @@ import ./advice
 import ./cables_view { Cables }
 import ./game { Socket }
 import ./layout { Side }
+import ./screen
 import ./tangle { Panel, panel_count }
 import ./workbench
 
 pub view Board() {
-  live layout = workbench.layout
+  live layout = screen.layout
 
   <div
     class="board"
     class.probing={workbench.is_probing}
-    class.narrow={workbench.is_narrow}
+    class.narrow={screen.is_narrow}
     style.--width={@layout.width}
     style.--height={@layout.height()}
     style.--panel-width={@layout.panel_width()}
@@ -29,7 +30,7 @@ pub view Board() {
 }
 
 view Plate(side: Side, panel: Panel, children: view(), ...section) {
-  live corner = workbench.layout.corner(side, panel)
+  live corner = screen.layout.corner(side, panel)
 
   <section class="panel {side.name}" style.--x={@corner.x} style.--y={@corner.y} ...>
     children()

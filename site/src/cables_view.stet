@@ -4,15 +4,16 @@ import ./advice
 import ./curves { Bundle, Curve }
 import ./game { Game, Link, Socket }
 import ./layout { Layout, Point, Side }
+import ./screen
 import ./tangle { Panel, panel_count }
 import ./workbench
 
 pub view Cables() {
-  live layout = workbench.layout
+  live layout = screen.layout
   live game = workbench.game
 
   // The chosen panel's bundles are lifted to the top of the heap.
-  live bundles = workbench.bundles
+  live bundles = screen.bundles
     .filter(
       bundle => @game.lit[bundle.to] is none
         or advice.hidden_count(@game, bundle.from, bundle.to) > 0
@@ -52,8 +53,8 @@ view HiddenTails(panel: Panel) {
 }
 
 view Tail(side: Side, panel: Panel, place: Int) {
-  <Wire d={curves.path(curves.tail(workbench.layout, side, panel, place))}/>
-  <Plug at={workbench.layout.jack(side, panel, place)}/>
+  <Wire d={curves.path(curves.tail(screen.layout, side, panel, place))}/>
+  <Plug at={screen.layout.jack(side, panel, place)}/>
 }
 
 // A bundle's first strands are those that have been shown, which ShownCable draws.
@@ -77,16 +78,16 @@ view Strands(bundle: Bundle) {
 }
 
 view ShownCable(link: Link) {
-  live layout = workbench.layout
+  live layout = screen.layout
   live from = workbench.tangle.letters[link.cable].panel
   live place = link.cable - workbench.tangle.cables_from(@from)[0]
   live is_lit = workbench.game.lit[link.socket.panel] is not none
-  live progress = workbench.combing[link.socket.panel]
+  live progress = screen.combing[link.socket.panel]
   live tangled = curves.tangled(
     @layout,
     @from,
     @place,
-    strand_of(link, workbench.game, workbench.bundles),
+    strand_of(link, workbench.game, screen.bundles),
     link.socket,
   )
   live combed = curves.combed(@layout, @from, @place, link.socket)
@@ -121,13 +122,13 @@ view Wire(d: Str) {
 }
 
 view Plug(at: Point) {
-  <circle class="plug" cx={at.x} cy={at.y} r={workbench.layout.lane_gap * 0.85}/>
+  <circle class="plug" cx={at.x} cy={at.y} r={screen.layout.lane_gap * 0.85}/>
 }
 
 view Tie(bundle: Bundle, at: Int) {
   live point = bundle.spine[at]
   live degrees = curves.heading(bundle.spine, at) * 180.0 / pi
-  live reach = workbench.layout.lane_gap * F64(bundle.strands.size) / 2.0
+  live reach = screen.layout.lane_gap * F64(bundle.strands.size) / 2.0
 
   <line
     class="tie"
@@ -138,7 +139,7 @@ view Tie(bundle: Bundle, at: Int) {
 }
 
 view Collar(side: Side, panel: Panel) {
-  live layout = workbench.layout
+  live layout = screen.layout
   live middle = @layout.collar(side, panel)
   live width = @layout.collar_width
   live height = @layout.collar_height()
@@ -152,7 +153,7 @@ view Collar(side: Side, panel: Panel) {
 
   <g class="collar" transform="translate({@middle.x} {@middle.y})">
     <rect x={-@width / 2.0} y={-@height / 2.0} width={@width} height={@height} rx={@width / 3.5}/>
-    if @hides_a_cable and not workbench.is_narrow { <text dy="0.35em">"?"</text> }
+    if @hides_a_cable and not screen.is_narrow { <text dy="0.35em">"?"</text> }
   </g>
 }
 
@@ -164,7 +165,7 @@ view Tag(bundle: Bundle) {
     class.aside={bundle.to != workbench.pencil.panel}
     transform="translate({@point.x} {@point.y})"
   >
-    <circle r={workbench.layout.lane_gap * 2.3}/>
+    <circle r={screen.layout.lane_gap * 2.3}/>
     <text dy="0.35em">"{bundle.strands.size}"</text>
   </g>
 }

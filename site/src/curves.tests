@@ -1,13 +1,14 @@
-import ./jobs { Job }
+import ./jobs { Job, Room }
 
-test "each bundle has a strand for each cable, from its own collar to its own collar" (
-  job: Job,
-  is_narrow: Bool,
-) {
+test "each bundle has a strand for each cable, from its own collar to its own collar" {
+  set_time_limit(2m)
+
+  job = Job { room: each(Room.closet, Room.office, Room.exchange), number: each(1..=40) }
+  is_narrow = each(false, true)
   tangle = job.tangle()
   size = job.room.word_size
   layout = if is_narrow { Layout.narrow(size) } else { Layout.wide(size) }
-  bundles = tie_bundles(tangle, layout, job.number)
+  bundles = tie_bundles(tangle, layout, job.seed())
   expect bundles.sum(bundle => bundle.strands.size) == 4 * size
 
   for bundle in bundles {

@@ -1,17 +1,20 @@
 // A tangle in play. Most tangles have several answers, so a game hides no single one. It keeps
 // every answer that agrees with what the player has seen, and only shows what one of those has.
+import json { Json }
 import ./solver
 import ./tangle { Panel, Tangle, Wiring, is_answer, panel_count }
 import ./words
 
 // The place of one letter on the right.
 pub data Socket { panel: Panel, place: Int }
+Socket is Json
 
 // A cable, and where it comes out.
 pub data Link { cable: Int, socket: Socket }
 
 // A cable can be traced from either end.
 pub type End = left(cable: Int) | right(socket: Socket)
+End is Json
 
 pub fn Link.has_end(self, end: End) -> Bool {
   match end {

@@ -30,6 +30,9 @@ pub fn Job.tangle(self) -> Tangle {
 
 pub fn Job.title(self) -> Text { "{@room.title} {@number}" }
 
+// Each job's cables are knotted in their own way, by this.
+pub fn Job.seed(self) -> Int { @number * 10 + @room.word_size }
+
 // The name that links and saved games know a job by, such as "office-12".
 pub fn Job.id(self) -> Text { "{@room.name}-{@number}" }
 

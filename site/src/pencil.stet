@@ -17,6 +17,11 @@ pub type Pencil {
 
 pub fn Pencil.new() -> Pencil { Pencil {} }
 
+// It starts on the first panel that's dark.
+pub fn Pencil.for_game(game: Game) -> Pencil {
+  Pencil { panel: game.lit.find_where(word => word is none) else 0 }
+}
+
 pub fn Pencil.move_to(edit self, socket: Socket) {
   @panel = socket.panel
   @place = socket.place

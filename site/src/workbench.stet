@@ -1,21 +1,22 @@
 // The job that's open, and all that the player can do to it.
+import router
+import storage
 import ./advice
-import ./curves
 import ./game { End, Game, Link, Socket }
 import ./jobs { Job }
-import ./layout { Layout }
+import ./logbook { Logbook, Move }
 import ./pencil { Mark, Pencil }
 import ./tangle { panel_count }
 
-const narrow_window = 700
-const combing_ms = 1300.0
+live saved = storage.slot("logbook", Logbook {}, on.outside_change: catch_up())
+pub live book = @saved.value
 
-pub var job = Job { room: :office, number: 1 }
-pub var is_narrow = Window.size().0 < narrow_window
-
+pub var job = first_job()
 pub live tangle = @job.tangle()
-pub var game = Game.start(@tangle) else panic("every job has an answer")
-pub var pencil = Pencil()
+live unplayed = Game.start(@tangle) else panic("every job has an answer")
+pub live game = @book.replay(@job, @unplayed)
+
+pub var pencil = Pencil.for_game(@game)
 
 // Tracing costs money, so it takes two steps: pick up the probe, and then touch a cable's end.
 pub var is_probing = false
@@ -27,37 +28,18 @@ pub live cursor = @pencil.cursor(@game)
 pub live fault = advice.find_fault(@game, @pencil)
 pub live likely_links = advice.likely_links(@game, @pencil) else []
 
-pub live layout = if @is_narrow {
-  Layout.narrow(@job.room.word_size)
-} else {
-  Layout.wide(@job.room.word_size)
+fn first_job() -> Job {
+  linked = Job.from_id(router.query("job") else "")
+  linked else Job.from_id(@book.last_job) else Job { room: :closet, number: 1 }
 }
 
-pub live bundles = curves.tie_bundles(@tangle, @layout, @job.number * 10 + @job.room.word_size)
-
-task follow_window {
-  loop {
-    await Window.wait_for(["resize"])
-    @is_narrow = Window.size().0 < narrow_window
-  }
-}
-
-// How far each right-hand panel's cables have been combed, from 0 to 1.
-pub var combing = [0.0; panel_count]
-
-task comb {
-  run while any panel in 0..panel_count { @game.lit[panel] is not none and @combing[panel] < 1.0 }
-
-  is_instant = Window.matches_media("(prefers-reduced-motion: reduce)")
-  var last_frame = await Window.next_frame()
-  loop {
-    now = await Window.next_frame()
-    step = if is_instant { 1.0 } else { (now - last_frame) / combing_ms }
-    last_frame = now
-    for panel in 0..panel_count {
-      if @game.lit[panel] is not none { @combing[panel] = min(@combing[panel] + step, 1.0) }
-    }
-  }
+pub fn open(next: Job) {
+  @job = next
+  @pencil = Pencil.for_game(@game)
+  put_down_probe()
+  id = next.id()
+  @saved.change(book => book.last_job = copy id)
+  router.replace("?job={id}")
 }
 
 pub fn select(socket: Socket) {
@@ -114,15 +96,30 @@ fn put_down_probe() {
 
 fn trace_cable(end: End) {
   if @game.link_at(end) is not none { return }
-  @game.trace(end)
+  play(:trace(end))
   @is_probing = false
   @just_traced = @game.link_at(end)
+  catch_up()
+}
+
+// A trace, or a move in another tab, may have completed a word or lit the chosen panel.
+fn catch_up() {
   light_finished_panels()
   @pencil.leave_lit_panel(@game, was_typing: false)
+  if @game.is_won() { put_down_probe() }
 }
 
 fn light_finished_panels() {
   for panel in 0..panel_count {
-    if @pencil.word(@game, panel) is some(word) { @game.plug(panel, word) }
+    if @pencil.word(@game, panel) is some(word) { play(:plug(panel, word)) }
   }
+}
+
+fn play(move: Move) {
+  if not logbook.would_count(@game, move) { return }
+  (open_job, start) = (@job, @unplayed)
+  @saved.change(book => {
+    book.record(open_job, start, move)
+    book.last_job = open_job.id()
+  })
 }

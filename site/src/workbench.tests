@@ -1,0 +1,61 @@
+import test_tabs { css, open_blank_tab, open_tab, wait }
+import ./page_helpers { advice_line, open_office, read_meter, read_panel, trace_end, type_word }
+
+with test_tabs
+
+test "a reload keeps the lit panels, and doesn't refund a trace" {
+  tab = open_office()
+  type_word(tab, "chew")
+  trace_end(tab, "F of CHEF")
+  tab.reload()
+  expect read_panel(tab, 1) == "CHEW" and read_panel(tab, 3) == "F..."
+  expect read_meter(tab) == ["1", "$150"] and tab.count(css("#panel-2.chosen")) == 1
+}
+
+test "the page opens at the job in its link, or else the last one played, or else the first" {
+  tab = open_tab(each("/", "/?job=attic-99"))
+  expect tab.texts(css(".letter")).join("") == "BUDBAYFRYLAD"
+  tab.visit("/?job=office-1")
+  type_word(tab, "chew")
+  tab.visit("/")
+  expect read_panel(tab, 1) == "CHEW"
+}
+
+test "two tabs play the same game" {
+  (first, second) = (open_office(), open_office())
+  type_word(second, "ch")
+  type_word(first, "chew")
+  wait(1s)
+  type_word(second, "deep")
+  trace_end(second, "F of CHEF")
+  wait(1s)
+  for tab in [first, second] {
+    expect read_panel(tab, 2) == "DEEP" and read_panel(tab, 3) == "F..."
+    expect read_meter(tab) == ["1", "$150"] and tab.count(css("#panel-3.chosen")) == 1
+  }
+}
+
+test "a tab that hasn't heard of another's trace doesn't pay for it again" {
+  tab = open_office()
+  other = open_tab("/?job=office-1", browser: "other")
+  trace_end(other, "F of CHEF")
+  tab.store(:local, "logbook", other.stored(:local, "logbook"), is_heard: false)
+  trace_end(tab, "Panel 3, letter 1: blank")
+  expect read_meter(tab) == ["1", "$150"] and read_panel(tab, 3) == "F..."
+}
+
+test "a damaged logbook gives a fresh game" {
+  tab = open_office()
+  tab.store(:local, "logbook", each("\{", `{"moves":{"office-1":7}}`))
+  tab.reload()
+  type_word(tab, "chew")
+  expect tab.count(css(".lit")) == 1
+}
+
+test "the game can be played when nothing can be saved" {
+  tab = open_office()
+  tab.set_storage_full(true)
+  type_word(tab, "chewdeep")
+  trace_end(tab, "F of CHEF")
+  expect tab.count(css(".lit")) == 2 and read_meter(tab) == ["1", "$150"]
+}
