@@ -1,7 +1,9 @@
+import widgets/toasts
 import ./bench_view { Bench }
 import ./board_view { Board }
 import ./keys
 import ./pay
+import ./receipt_view { Receipt }
 import ./workbench
 
 view Page() {
@@ -11,7 +13,8 @@ view Page() {
       <Meter/>
     </header>
     <Board/>
-    <Bench/>
+    if workbench.game.is_won() { <Receipt/> } else { <Bench/> }
+    <toasts.ToastList/>
   </main>
 }
 

@@ -93,6 +93,18 @@ pub fn Game.char_at(self, socket: Socket) -> u8? {
 
 pub fn Game.is_won(self) -> Bool { @lit.all(word => word is not none) }
 
+// Every word that's in an answer that's still possible, with the most familiar answers' first.
+pub fn Game.possible_words(self) -> List<Text> {
+  var found = List<Text>()
+  for wiring in @possible {
+    for patch in wiring {
+      if not found.has(patch.word) { found.push(patch.word) }
+    }
+  }
+
+  found
+}
+
 // Shows where a cable runs, for a price. It's free, and does nothing, if that's already known.
 pub fn Game.trace(edit self, end: End) {
   claim @tangle == old @tangle and @lit == old @lit

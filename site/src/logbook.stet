@@ -2,7 +2,7 @@
 // nothing that's saved can put it in a state that breaks its rules.
 import json { Json }
 import ./game { End, Game }
-import ./jobs { Job }
+import ./jobs { Job, Room, jobs_in }
 import ./tangle { Panel, panel_count }
 
 pub type Move = trace(end: End) | plug(panel: Panel, word: Text)
@@ -43,4 +43,11 @@ pub fn Logbook.progress(self, job: Job) -> Progress {
   moves = @moves.get(job.id()) else return :untouched
   trace_count = moves.count(move => move is :trace(_))
   if moves.size - trace_count == panel_count { :done(trace_count) } else { :begun }
+}
+
+// The first job after this one that isn't done, going round all the rooms.
+pub fn Logbook.next_job(self, current: Job) -> Job? {
+  all = Room.all.flat_map(room => jobs_in(room))
+  at = try all.find(current)
+  (all[at + 1..] + all[..at]).first_where(job => @progress(job) is not :done(_))
 }

@@ -1,4 +1,4 @@
-// What a job earns, in dollars.
+// What a job earns, in dollars and in stars.
 import ./jobs { Room }
 import ./tangle { panel_count }
 
@@ -10,3 +10,13 @@ pub fn fee(room: Room) -> Int { trace_price * panel_count * room.word_size }
 pub fn earnings(room: Room, trace_count: Int) -> Int { fee(room) - trace_price * trace_count }
 
 expect earnings(:closet, 0) == 120 and earnings(:office, 3) == 130 and earnings(:exchange, 20) == 0
+
+pub const most_stars = 3
+
+pub table stars(trace_count: Int) -> Int {
+  0     => 3
+  1..=3 => 2
+  else  => 1
+}
+
+expect [0, 1, 3, 4].map(stars) == [3, 2, 2, 1]

@@ -28,6 +28,13 @@ pub live cursor = @pencil.cursor(@game)
 pub live fault = advice.find_fault(@game, @pencil)
 pub live likely_links = advice.likely_links(@game, @pencil) else []
 
+// Once the job is done, these are the words that its other answers would have used.
+pub live other_words = if @game.is_won() {
+  @unplayed.possible_words().filter(word => not @game.lit.has(word))
+} else {
+  []
+}
+
 fn first_job() -> Job {
   linked = Job.from_id(router.query("job") else "")
   linked else Job.from_id(@book.last_job) else Job { room: :closet, number: 1 }

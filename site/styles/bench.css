@@ -28,3 +28,19 @@
 .probe { color: var(--probe); border-color: #ffd98a55; background: #ffd98a14 }
 .probe[aria-pressed="true"] { color: #241a03; background: var(--probe) }
 .advice .probing { color: var(--probe) }
+
+.receipt { border-color: #5cf2a555; background: #12241f; animation: arrive 0.6s }
+.receipt p { color: var(--lamp) }
+.receipt .stars { font-size: 1.7rem }
+
+.stars { display: inline-flex; justify-content: center; gap: 0.1em; color: #4b5866 }
+.stars svg { width: 1em; height: 1em }
+.stars .earned { color: var(--probe); fill: currentColor }
+
+@keyframes arrive { from { opacity: 0 } }
+
+@media (width < 700px) {
+  .receipt { gap: 4px; text-align: center }
+  .receipt .advice { min-height: 3.1em }
+  .receipt .stars { font-size: 1.4rem }
+}
