@@ -1,6 +1,7 @@
 @import "stet/look";
 @import "./styles/board.css";
 @import "./styles/bench.css";
+@import "./styles/dialogs.css";
 
 @palette { color: #3ddc97; gray: cool }
 

@@ -3,6 +3,7 @@
 import json { Json }
 import ./game { End, Game }
 import ./jobs { Job, Room, jobs_in }
+import ./pay
 import ./tangle { Panel, panel_count }
 
 pub type Move = trace(end: End) | plug(panel: Panel, word: Text)
@@ -13,6 +14,8 @@ pub data Logbook { moves: Map<Text, List<Move>> = Map(), last_job: Text = "" }
 Logbook is Json
 
 pub type Progress = untouched | begun | done(trace_count: Int)
+
+pub data Tally { done: Int = 0, earned: Int = 0 }
 
 // Returns false if the move makes no difference.
 fn make(edit game: Game, move: Move) -> Bool {
@@ -50,4 +53,15 @@ pub fn Logbook.next_job(self, current: Job) -> Job? {
   all = Room.all.flat_map(room => jobs_in(room))
   at = try all.find(current)
   (all[at + 1..] + all[..at]).first_where(job => @progress(job) is not :done(_))
+}
+
+pub fn Logbook.tally(self, room: Room) -> Tally {
+  var tally = Tally {}
+  for job in jobs_in(room) {
+    :done(trace_count) = @progress(job) else continue
+    tally.done += 1
+    tally.earned += pay.earnings(room, trace_count)
+  }
+
+  tally
 }

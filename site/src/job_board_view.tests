@@ -1,0 +1,48 @@
+import test_tabs { css, role, wait }
+import ./page_helpers { advice_line, open_office, read_meter, read_panel, trace_end, type_word }
+
+with test_tabs
+
+test "the job board counts the jobs that are done, and what they paid" {
+  tab = open_office()
+  trace_end(tab, "F of CHEF")
+  type_word(tab, "chewdeepfernwild")
+  tab.click("Next job")
+  type_word(tab, "slidblurcoldflip")
+  tab.click("Next job")
+  trace_end(tab, "H of HELP")
+  tab.click("Office 3")
+  expect tab.texts(css(".tally")) == ["Words of 4 letters. 2 of 40 done, and $310 earned."]
+  for label in ["Office 1, 2 stars", "Office 2, 3 stars", "Office 3, begun", "Office 40"] {
+    expect tab.is_visible(label)
+  }
+
+  tab.click(role(:tab, "Closet"))
+  expect tab.texts(css(".tally")) == ["Words of 3 letters. 0 of 40 done, and $0 earned."]
+}
+
+test "changing jobs leaves the pencil and the probe behind, and keeps the progress" {
+  tab = open_office()
+  type_word(tab, "chewde")
+  tab.click("Trace a cable · $10")
+  tab.click("Office 1")
+  tab.click(role(:tab, "Exchange"))
+  tab.click("Exchange 2")
+  expect tab.texts(css(".letter")).join("") == "WOMENVENUEAVOIDEARTH"
+  expect read_panel(tab, 2) == "....." and read_meter(tab) == ["0", "$200"]
+  expect advice_line(tab) == "Panel 1 needs 2 letters from WOMEN and 3 from AVOID."
+
+  tab.click("Exchange 2")
+  tab.click(role(:tab, "Office"))
+  tab.click("Office 1, begun")
+  wait(100ms)
+  expect read_panel(tab, 1) == "CHEW" and tab.count(css(".combed.aside")) == 4
+}
+
+test "keys that are pressed in the job board don't reach the panels" {
+  tab = open_office()
+  type_word(tab, "ch")
+  tab.click("Office 1")
+  for key in ["e", "backspace", "escape"] { tab.press(key) }
+  expect tab.count(css("dialog")) == 0 and read_panel(tab, 1) == "CH.."
+}
