@@ -41,7 +41,10 @@ body {
 }
 
 .top { display: flex; align-items: center; gap: 8px }
-.top h1 { margin: 0 auto 0 0; font: 700 1.15rem var(--font-label); letter-spacing: 0.04em; text-transform: uppercase }
+.top hgroup { display: block; margin-right: auto }
+.top h1 { margin: 0; font: 700 1.15rem / 1.2 var(--font-label); letter-spacing: 0.04em; text-transform: uppercase }
+.top hgroup p { margin: 0; color: var(--dim-ink); font-size: 0.85rem; line-height: 1.3 }
+.top button { white-space: nowrap }
 
 .meter { display: flex; gap: 18px; margin: 0; padding: 7px 14px; border-radius: 8px; background: #070a0e; box-shadow: 0 1px #ffffff1a }
 .meter div { display: flex; align-items: baseline; gap: 7px }
@@ -53,4 +56,10 @@ body {
 
 @media (width < 700px) {
   .room { gap: 8px; padding: 8px 5px }
+  .top { flex-wrap: wrap; gap: 6px 4px }
+  .top hgroup { flex-basis: 100%; text-align: center }
+  .top h1 { font-size: 1rem }
+  .top hgroup p { font-size: 0.75rem }
+  .top .ghost { padding-inline: 9px }
+  .meter { gap: 12px; margin-right: auto; padding-inline: 10px }
 }

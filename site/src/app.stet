@@ -2,6 +2,7 @@ import icons { Icon }
 import widgets/toasts
 import ./bench_view { Bench }
 import ./board_view { Board }
+import ./help_view { Help }
 import ./job_board_view { JobBoard }
 import ./keys
 import ./pay
@@ -10,19 +11,28 @@ import ./workbench
 
 view Page() {
   var shows_jobs = false
+  var shows_help = false
 
   <main class="room dark" on.keydown={keys.press(event)}>
     <header class="top">
-      <h1>"The Tangled Patch Room"</h1>
+      <hgroup>
+        <h1>"The Tangled Patch Room"</h1>
+        <p>"Every letter runs down a cable. Work out the four words they make."</p>
+      </hgroup>
       <button class="job-picker" aria-haspopup="dialog" on.click={@shows_jobs = true}>
         {workbench.job.title()}
         <Icon name={icons.chevron_down}/>
       </button>
       <Meter/>
+      <button class="ghost" aria-label="How to play" on.click={@shows_help = true}>
+        <Icon name={icons.circle_question_mark}/>
+        <span class="wide-only">"How to play"</span>
+      </button>
     </header>
     <Board/>
     if workbench.game.is_won() { <Receipt/> } else { <Bench/> }
     if @shows_jobs { <JobBoard on.close={@shows_jobs = false}/> }
+    if @shows_help { <Help on.close={@shows_help = false}/> }
     <toasts.ToastList/>
   </main>
 }

@@ -27,3 +27,22 @@ dialog h2 { margin: 0; font: 700 1.15rem var(--font-label); text-transform: uppe
   .jobs { grid-template-columns: repeat(5, 1fr) }
   .job { height: 46px }
 }
+
+.help ul { display: grid; gap: 8px; margin: 16px 0 4px; padding-left: 1.1em; color: #c3cdd7 }
+.help li { margin: 0 }
+.help strong { color: var(--ink) }
+
+.example {
+  display: flex;
+  justify-content: space-evenly;
+  margin: 0;
+  padding: 12px 4px;
+  border-radius: 8px;
+  text-align: center;
+  color: var(--dim-ink);
+  background: #0b0f14;
+}
+
+.example .emblem { color: var(--hue) }
+.example b { display: block; font: 700 1.7rem var(--font-label); letter-spacing: 0.12em; color: #6c7986 }
+.example mark { padding: 0; color: var(--hue); background: none }
