@@ -63,3 +63,7 @@ body {
   .top .ghost { padding-inline: 9px }
   .meter { gap: 12px; margin-right: auto; padding-inline: 10px }
 }
+
+@media (width < 900px) and (height < 700px) {
+  .top hgroup p { display: none }
+}

@@ -1,5 +1,5 @@
-import test_tabs { css }
-import ./page_helpers { advice_line, open_office, read_panel, type_word }
+import test_tabs { css, open_tab, wait }
+import ./page_helpers { advice_line, open_office, read_panel, trace_end, type_word }
 
 with test_tabs
 
@@ -28,6 +28,7 @@ test "a right word lights its panel, and typing goes on in the next one" {
   expect tab.count(css(".lit")) == 1 and tab.count(css("#panel-1.lit")) == 1
   expect read_panel(tab, 1) == "CHEW" and read_panel(tab, 2) == "DE.."
   expect tab.is_visible("C of CHEF, goes to panel 1")
+  expect tab.has_text(css(".advice small"), "1 of 4 panels lit.")
 }
 
 test "a word can be tapped in, and erased" {
@@ -69,4 +70,37 @@ test "a lit panel can't be typed over, and its letters can't be tapped in again"
   tab.click("W of WEEP, goes to panel 1")
   type_word(tab, "d")
   expect read_panel(tab, 1) == "CHEW" and read_panel(tab, 2) == "D..."
+}
+
+test "uneven bundles are shown the right way round" {
+  // FUSSY sends 3 letters to panel 1 and 2 to panel 2, and THIRD sends 2 to panel 1 and 3 to
+  // panel 4.
+  tab = open_tab("/?job=exchange-1")
+  expect tab.texts(css("#panel-1 .share")) == ["3 from FUSSY", "2 from THIRD"]
+  expect tab.texts(css("#panel-4 .share")) == ["3 from THIRD", "2 from GREAT"]
+  expect tab.texts(css(".sends")) == ["sends 3 to panel 1", "sends 2 to panel 1"]
+  expect tab.texts(css(".tag.from-0.to-1")) == ["2"] and tab.texts(css(".tag.from-2.to-3")) == ["3"]
+  expect tab.count(css(".bundle.from-0.to-0 .wire")) == 3
+  trace_end(tab, "Y of FUSSY")
+  expect tab.texts(css(".sends")) == ["sends 2 more to panel 1", "sends 2 to panel 1"]
+}
+
+test "the largest job fits a small phone, with every letter inside its panel" {
+  set_time_limit(2m)
+
+  tab = open_tab("/?job=exchange-30")
+  tab.resize(340, 700)
+  wait(100ms)
+  expect not tab.overflows_horizontally(css("html"))
+  panel = tab.bounding_box(css(".panel.left.from-0"))
+  last = tab.bounding_box(css("#letter-4"))
+  expect last.x + last.width <= panel.x + panel.width
+}
+
+test "no run of clicks and keys breaks the page" {
+  set_time_limit(2m)
+
+  tab = open_tab(each("/", "/?job=office-2"))
+  tab.run_random_steps(80)
+  expect tab.count(css(".panel")) == 8
 }

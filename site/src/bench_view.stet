@@ -2,6 +2,7 @@
 import icons { Icon }
 import ./advice
 import ./pay
+import ./tangle { panel_count }
 import ./workbench
 
 pub view Bench() {
@@ -20,6 +21,7 @@ pub view Bench() {
 view Advice() {
   live game = workbench.game
   live panel = workbench.pencil.panel
+  live lit_count = @game.lit.count(word => word is not none)
 
   <div class="advice" role="status">
     if workbench.is_probing {
@@ -33,7 +35,10 @@ view Advice() {
       <small>"Guessing is free. Try other letters, or another panel."</small>
     } else {
       <p>{advice.needs(@game, @panel)}</p>
-      <small>"Type a word that fits, or tap its letters on the left."</small>
+      <small>
+        if @lit_count > 0 { "{@lit_count} of {panel_count} panels lit. " }
+        "Type a word that fits, or tap its letters on the left."
+      </small>
     }
   </div>
 }

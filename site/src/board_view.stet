@@ -14,6 +14,7 @@ pub view Board() {
   <div
     class="board"
     class.probing={workbench.is_probing}
+    class.won={workbench.game.is_won()}
     class.narrow={screen.is_narrow}
     style.--width={@layout.width}
     style.--height={@layout.height()}
@@ -50,7 +51,11 @@ view LeftPanel(panel: Panel) {
     <header>
       <Emblem from={panel}/>
       if @count > 0 {
-        <span class="sends">"sends {@count} to panel {@to + 1}"</span>
+        <span class="sends">
+          "sends {@count}"
+          if @count < workbench.tangle.bundles[panel][@to] { " more" }
+          if not screen.is_narrow { " to panel {@to + 1}" }
+        </span>
       }
     </header>
     <div class="letters">

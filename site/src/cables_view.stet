@@ -26,11 +26,11 @@ pub view Cables() {
     }
     for panel in 0..panel_count { <HiddenTails panel={panel}/> }
     for bundle in @bundles key (bundle.from, bundle.to) { <Strands bundle={bundle}/> }
-    for side in Side.all {
-      for panel in 0..panel_count { <Collar side={side} panel={panel}/> }
-    }
     for link in @game.shown if @game.lit[link.socket.panel] is none key link.cable {
       <ShownCable link={link}/>
+    }
+    for side in Side.all {
+      for panel in 0..panel_count { <Collar side={side} panel={panel}/> }
     }
     for bundle in @bundles key (bundle.from, bundle.to) { <Tag bundle={bundle}/> }
   </svg>

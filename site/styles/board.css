@@ -16,7 +16,7 @@
   left: calc(var(--x) * var(--unit));
   top: calc(var(--y) * var(--unit));
   display: grid;
-  grid-template-rows: 30% 1fr;
+  grid-template: 30% 1fr / minmax(0, 1fr);
   width: calc(var(--panel-width) * var(--unit));
   height: calc(var(--panel-height) * var(--unit));
   padding: 0 calc(var(--padding) * var(--unit)) calc(var(--lane-gap) * 3 * var(--unit));
@@ -74,6 +74,7 @@
 .letter.taken { color: var(--hue); background: #10151b; box-shadow: inset 0 0 0 2px var(--hue) }
 .letter.taken:hover { background: #10151b }
 .letter.known { color: #8693a0; background: #1a212a; box-shadow: none }
+.won .letter { color: var(--hue); background: color-mix(in oklab, var(--hue) 16%, #161d26); transition-duration: 1.2s }
 
 .letter small {
   position: absolute;
@@ -83,7 +84,9 @@
   color: var(--hue);
 }
 
-.sends { margin-left: auto; font-weight: 400 }
+.narrow .letter small { top: 0.15em; right: 0.15em }
+
+.sends { margin-left: auto; font: 500 1em / 1 var(--font-sans) }
 
 .socket {
   color: var(--hue, var(--ink));
