@@ -1,6 +1,7 @@
 // A tangle in play. Most tangles have several answers, so a game hides no single one. It keeps
 // every answer that agrees with what the player has seen, and only shows what one of those has.
 import json { Json }
+import ./letters_kept { answer_uses_every_end }
 import ./solver
 import ./tangle { Panel, Tangle, Wiring, is_answer, panel_count }
 import ./words
@@ -115,23 +116,33 @@ pub fn Game.trace(edit self, end: End) {
       and @shown[old @shown.size].has_end(end))
   claim if any link in old @shown { link.has_end(end) } { identical(self, old self) }
 
+  // A trace is never refused.
+  claim if is_on_board(@tangle, end) {
+    any link in @shown { link.has_end(end) }
+  }
+
   if @link_at(end) is not none { return }
+  proof answer_uses_every_end(@tangle, words.built_in, @possible[0])
   link = find_link(@possible[0], end) else return
   @show(link)
   @trace_count += 1
 }
 
-fn find_link(wiring: Wiring, end: End) -> Link? {
-  claim if result is some(link) { has_link(wiring, link) and link.has_end(end) }
+spec fn is_on_board(tangle: Tangle, end: End) -> Bool {
+  match end {
+    :left(cable) => 0 <= cable < tangle.letters.size
+    :right(socket) => 0 <= socket.place < tangle.socket_count(socket.panel)
+  }
+}
 
-  for panel in 0..panel_count {
-    for place, cable in wiring[panel].cables {
-      link = Link { cable, socket: Socket { panel, place } }
-      if link.has_end(end) { return link }
+fn find_link(wiring: Wiring, end: End) -> Link? {
+  match end {
+    :right(socket) => Link { cable: try wiring[socket.panel].cables.get(socket.place), socket }
+    :left(cable) => {
+      panel = try wiring.find_where(patch => patch.cables.has(cable))
+      Link { cable, socket: Socket { panel, place: try wiring[panel].cables.find(cable) } }
     }
   }
-
-  none
 }
 
 fn Game.show(edit self, link: Link) {
@@ -232,4 +243,16 @@ pub proof fn only_an_answer_wins(game: Game) {
       and (every link in game.shown { has_link(answer, link) })
       and every to: Panel { game.lit[to] == answer[to].word }
   }
+}
+
+// No cable is ever shown at two sockets, no socket with two cables, and no lit word with a letter
+// other than the one that its cable was seen to carry.
+pub proof fn nothing_shown_conflicts(game: Game, link: Link, other: Link) {
+  require game.shown.has(link) and game.shown.has(other)
+  claim (link.cable == other.cable) == (link.socket == other.socket)
+  claim if game.lit[link.socket.panel] is some(word) {
+    0 <= link.socket.place < word.size and game.tangle.carries(link.cable, word[link.socket.place])
+  }
+
+  prove has_link(game.possible[0], link) and has_link(game.possible[0], other)
 }

@@ -1,5 +1,5 @@
 // The proof that an answer neither loses a letter nor gains one. Nothing here runs.
-import ./tangle { Patch, Tangle, are_apart, fits_panel, is_answer, panel_count }
+import ./tangle { Panel, Patch, Tangle, are_apart, fits_panel, is_answer, panel_count }
 
 // In any answer, the letters on the right are exactly those on the left, counting repeats.
 pub proof fn letters_are_kept(tangle: Tangle, words: [Text], wiring: [Patch]) {
@@ -15,6 +15,27 @@ pub proof fn letters_are_kept(tangle: Tangle, words: [Text], wiring: [Patch]) {
   each_is_used_once(cables, tangle.letters.size)
   permutation_map(cables, all, cable => char_on(tangle, cable))
   prove all.map(cable => char_on(tangle, cable)) == tangle.letters.map(letter => letter.char)
+}
+
+// An answer has a cable in every socket, and uses the cable of every letter on the left.
+pub proof fn answer_uses_every_end(tangle: Tangle, words: [Text], wiring: [Patch]) {
+  require is_answer(tangle, words, wiring)
+  claim every to: Panel { wiring[to].cables.size == tangle.socket_count(to) }
+  claim every cable in 0..tangle.letters.size {
+    any patch in wiring { patch.cables.has(cable) }
+  }
+
+  prove every to: Panel { wiring[to].cables.size == tangle.socket_count(to) } by {
+    counted_by_panel(tangle, wiring[to].cables)
+  }
+
+  joined_patches(tangle, wiring)
+  pigeonhole_in_range(
+    wiring.flat_map(patch => patch.cables),
+    cable => cable,
+    0,
+    tangle.letters.size,
+  )
 }
 
 spec fn char_on(tangle: Tangle, cable: Int) -> u8 {
@@ -57,4 +78,13 @@ proof fn counted_once(cables: [Int], cable: Int) {
   claim cables.count_of(cable) == if cables.has(cable) { 1 } else { 0 }
 
   if cables.size > 0 { counted_once(cables[..cables.size - 1], cable) }
+}
+
+pub proof fn counted_by_panel(tangle: Tangle, cables: [Int]) {
+  require every cable in cables { 0 <= cable < tangle.letters.size }
+  claim cables.size
+    == tangle.count_from(0, cables)
+      + tangle.count_from(1, cables)
+      + tangle.count_from(2, cables)
+      + tangle.count_from(3, cables)
 }

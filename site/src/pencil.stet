@@ -11,7 +11,7 @@ pub type Pencil {
   // The place for the next letter. It's past the end once the whole word has been typed.
   place: Int = 0,
   marks: Map<Socket, Mark> = Map(),
-  // A word that ends in traced letters lights before they're typed. These are those letters.
+  // A word whose ending was already in place lights before it's all typed. This is that ending.
   overrun: List<u8> = [],
 }
 

@@ -1,4 +1,5 @@
 // Finds every answer to a tangle. The game judges words by that list, so it must miss none.
+import ./letters_kept { counted_by_panel }
 import ./tangle { Panel, Patch, Tangle, Wiring, are_apart, fits_panel, is_answer, panel_count }
 
 pub fn solve(tangle: Tangle, words: [Text]) -> List<Wiring> {
@@ -157,13 +158,4 @@ fn can_add(tangle: Tangle, to: Panel, route: [Int], cable: Int, char: u8) -> Boo
   if not tangle.carries(cable, char) or route.has(cable) { return false }
   from = tangle.letters[cable].panel
   tangle.count_from(from, route) < tangle.bundles[from][to]
-}
-
-proof fn counted_by_panel(tangle: Tangle, cables: [Int]) {
-  require every cable in cables { 0 <= cable < tangle.letters.size }
-  claim cables.size
-    == tangle.count_from(0, cables)
-      + tangle.count_from(1, cables)
-      + tangle.count_from(2, cables)
-      + tangle.count_from(3, cables)
 }
