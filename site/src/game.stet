@@ -179,11 +179,7 @@ pub fn Game.plug(edit self, to: Panel, word: Str) {
 fn Game.comb_lit_panels(edit self) {
   claim keeps_answers(old self, self)
 
-  for socket in @lit_sockets() {
-    invariant keeps_answers(old self, self)
-
-    @comb(socket)
-  }
+  for socket in @lit_sockets() { @comb(socket) }
 }
 
 // Whether all that happened is that more cables were shown, and they closed no answer.

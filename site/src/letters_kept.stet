@@ -1,4 +1,4 @@
-// The proof that an answer neither loses a letter nor gains one. Nothing here runs.
+// The proofs that an answer neither loses a letter nor gains one. Nothing here runs.
 import ./tangle { Panel, Patch, Tangle, are_apart, fits_panel, is_answer, panel_count }
 
 // In any answer, the letters on the right are exactly those on the left, counting repeats.
@@ -13,6 +13,8 @@ pub proof fn letters_are_kept(tangle: Tangle, words: [Text], wiring: [Patch]) {
   spec all = range_list(0, tangle.letters.size)
   joined_patches(tangle, wiring)
   each_is_used_once(cables, tangle.letters.size)
+
+  // The cables on the right are those on the left in another order, and so are their letters.
   permutation_map(cables, all, cable => char_on(tangle, cable))
   prove all.map(cable => char_on(tangle, cable)) == tangle.letters.map(letter => letter.char)
 }
@@ -68,7 +70,6 @@ proof fn each_is_used_once(cables: [Int], count: Int) {
   prove every cable in 0..count {
     cables.count_of(cable) == 1 and range_list(0, count).count_of(cable) == 1
   } by {
-    counted_once(cables, cable)
     counted_once(range_list(0, count), cable)
   }
 }

@@ -76,11 +76,7 @@ pub fn patches(tangle: Tangle, to: Panel, words: [Text]) -> List<Patch> {
   }
 
   var found = List<Patch>()
-  for at, word in words {
-    invariant every patch: Patch {
-      if words[..at].has(patch.word) and fits_panel(tangle, to, patch) { found.has(patch) }
-    }
-
+  for word in words {
     if word.size == size { found.append(patches_for(tangle, to, word)) }
   }
 
