@@ -1,4 +1,7 @@
 import ./dealer
+import ./game { Game }
+import ./solver
+import ./words
 
 test "every job is fair, and has bundles that carry all its letters" {
   set_time_limit(3m)
@@ -9,6 +12,26 @@ test "every job is fair, and has bundles that carry all its letters" {
     for panel in 0..4 {
       expect tangle.left_word(panel).size == job.room.word_size
       expect tangle.socket_count(panel) == job.room.word_size
+    }
+  }
+}
+
+test "every answer to every job wins from any first panel, and each panel is combed as it lights" {
+  set_time_limit(3m)
+
+  for job in jobs_in(each(Room.closet, Room.office, Room.exchange)) {
+    unplayed = Game.start(job.tangle()) else panic("{job.id()} has no answer")
+    for answer in solver.solve(job.tangle(), words.built_in) {
+      for first in 0..4 {
+        var game = copy unplayed
+        for turn in 0..4 {
+          to = (first + turn) % 4
+          game.plug(to, answer[to].word)
+          expect game.shown.size == (turn + 1) * job.room.word_size
+        }
+
+        expect game.is_won()
+      }
     }
   }
 }
