@@ -39,6 +39,14 @@ test "a word can be tapped in, and erased" {
   expect read_panel(tab, 1) == "CH.." and tab.texts(css(".taken")) == ["C", "H"]
 }
 
+test "letters on the right have their source's color, and those on the left their panel's number" {
+  tab = open_office()
+  type_word(tab, "pc")
+  expect tab.texts(css(".socket.from-3")) == ["P"] and tab.texts(css(".socket.from-1")) == ["C"]
+  trace_end(tab, "I of RIND")
+  expect tab.texts(css("#letter-1 small")) == ["4"] and tab.texts(css(".socket.from-0")) == ["I"]
+}
+
 test "a wrong word stays dark, and the page says why" {
   tab = open_office()
   type_word(tab, "chef")

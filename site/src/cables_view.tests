@@ -1,5 +1,5 @@
 import test_tabs { BrowserTab, css, wait }
-import ./page_helpers { open_office, type_word }
+import ./page_helpers { open_office, trace_end, type_word }
 
 with test_tabs
 
@@ -26,6 +26,18 @@ test "a solved panel's cables leave their bundles, and comb themselves straight"
   expect tab.count(css(".bundle")) == 6 and not is_straight(points_of(tab, 4))
   wait(2s)
   expect [4, 5, 12].all(cable => is_straight(points_of(tab, cable)))
+}
+
+test "a traced cable takes the place of a strand in its own bundle" {
+  tab = open_office()
+
+  // The R and the N of RIND go to panel 3, and its I and its D to panel 4.
+  (cable, to) = each((0, 2), (1, 3))
+  strand = tab.attribute(css(".bundle.from-0.to-{to} .outline:first-child"), "d") else "none"
+  trace_end(tab, css("#letter-{cable}"))
+  traced = tab.attribute(css("#cable-{cable} .wire"), "d") else ""
+  halfway = strand.words().list()[48]
+  expect traced.words().list().has(halfway)
 }
 
 test "with reduced motion, the cables are straight at once" {
