@@ -79,6 +79,10 @@ pub fn Pencil.char_at(self, game: Game, socket: Socket) -> u8? {
 
 // A panel's traced and pencilled letters, if together they fill it.
 pub fn Pencil.word(self, game: Game, panel: Panel) -> Text? {
+  claim (result is not none) == every place in 0..game.tangle.socket_count(panel) {
+    @char_at(game, Socket { panel, place }) is not none
+  }
+
   var word = ""
   for place in 0..game.tangle.socket_count(panel) {
     word.push_char(Char(try @char_at(game, Socket { panel, place })))
@@ -89,6 +93,26 @@ pub fn Pencil.word(self, game: Game, panel: Panel) -> Text? {
 
 // Some people type a traced letter along with the rest, and some skip it, so both work.
 pub fn Pencil.write(edit self, game: Game, mark: Mark) {
+  // A letter that's entered at the start of a whole guess is never mixed with what's left of it.
+  claim if (old self).is_at_start_of_guess(game) and (old self).takes(game, mark) {
+    (old self).cursor(game) is some(first)
+      and @marks.get(first) == mark
+      and every socket, _ in @marks { socket.panel != @panel or socket == first }
+  }
+
+  // Anywhere else in a panel, it replaces just one letter.
+  claim if not (old self).is_at_start_of_guess(game) and (old self).takes(game, mark) {
+    (old self).cursor(game) is some(chosen)
+      and every socket: Socket {
+        @marks.get(socket) == if socket == chosen { some(mark) } else { old @marks.get(socket) }
+      }
+  }
+
+  claim @panel == old @panel
+  claim every socket: Socket {
+    socket.panel == @panel or @marks.get(socket) == old @marks.get(socket)
+  }
+
   if @overrun.first() == mark.char and mark.tapped is none {
     _ = @overrun.remove(0)
     return
@@ -105,6 +129,21 @@ pub fn Pencil.write(edit self, game: Game, mark: Mark) {
   socket = @cursor(game) else return
   @marks[socket] = mark
   @place = socket.place + 1
+}
+
+// Whether every socket of the panel holds a letter, and the cursor has passed no open one.
+spec fn Pencil.is_at_start_of_guess(self, game: Game) -> Bool {
+  every place in 0..game.tangle.socket_count(@panel) {
+    socket = Socket { panel: @panel, place }
+    game.char_at(socket) is not none or (place >= @place and @marks.has(socket))
+  }
+}
+
+// Whether the letter is for the cursor's socket, and isn't one that's already in place.
+spec fn Pencil.takes(self, game: Game, mark: Mark) -> Bool {
+  @cursor(game) is not none
+    and (@overrun.first() != mark.char or mark.tapped is not none)
+    and game.char_at(Socket { panel: @panel, place: @place }) != mark.char
 }
 
 // Steps over the socket that's next, if this letter is already known to be there.

@@ -1,5 +1,9 @@
 // Entering a word in a panel that already holds letters.
+import sim
 import test_tabs { BrowserTab, css, open_tab }
+import ./game { Game, Socket }
+import ./jobs { Job }
+import ./tangle { Panel }
 import ./page_helpers { open_office, read_meter, read_panel, trace_end, type_word }
 
 with test_tabs
@@ -87,4 +91,98 @@ test "a panel that's partly filled keeps its letters, and lights once they make 
   click_socket(tab, 1, 1)
   type_word(tab, "ch")
   expect read_panel(tab, 1) == "CHEW" and is_lit(tab, 1)
+}
+
+// The ways back to the start of a panel whose guess has just been typed.
+type Route = straight_on | down_and_up | left_arrows | first_socket | first_open_socket
+
+data Entry { route: Route, is_tapped: Bool, skips_traced: Bool, is_misspelled: Bool }
+
+test "any word over any whole guess is judged alone, and stays in its panel" (
+  job: Job,
+  panel: Panel,
+  entry: Entry,
+) {
+  set_time_limit(3m)
+
+  tab = open_tab("/?job={job.id()}")
+  var game = Game.start(job.tangle()) else panic("{job.id()} has no answer")
+  var open = List<Int>()
+  (number, size) = (panel + 1, job.room.word_size)
+  always_open = Sim.below(size)
+  for place in 0..size {
+    if place == always_open or Sim.below(3) > 0 {
+      open.push(place)
+    } else {
+      game.trace(:right(Socket { panel, place }))
+      tab.press("/")
+      press_socket(tab, number, place + 1)
+    }
+  }
+
+  // Every panel gets a wrong guess. This one's is a letter away from a right word, so that a mix
+  // of the guess and the new word is often right.
+  stray = "QZXJVK".bytes.first_where(char => game.tangle.letters.all(letter => letter.char != char))
+    else panic("{job.id()} has every awkward letter")
+  filler = "{Char(stray)}".repeat(size)
+  others = [1, 2, 3, 4].filter(other => other != number)
+  for other in others {
+    press_socket(tab, other, 1)
+    type_word(tab, filler)
+  }
+
+  right_words = game.possible_words().filter(word => lights(game, panel, word))
+  var guess = sim.one_of(right_words).into_bytes(), word = sim.one_of(right_words).into_bytes()
+  guess[sim.one_of(open)] = stray
+  if entry.is_misspelled { word.swap(sim.one_of(open), sim.one_of(open)) }
+  press_socket(tab, number, 1)
+  type_word(tab, guess.utf8_lossy())
+
+  start = go_back(tab, entry.route, number, open[0])
+  expect read_panel(tab, number) == guess.utf8_lossy() and not is_lit(tab, number)
+
+  // If a letter repeats, the page can't tell skipping a traced one from typing it.
+  skips_traced = entry.skips_traced and Set.of(word).size == size
+  for place in start..size {
+    if skips_traced and not open.has(place) { continue }
+    if entry.is_tapped {
+      cable = game.link_at(:right(Socket { panel, place }))?.cable
+        else game.tangle.letters.find_where(letter => letter.char == word[place])
+        else panic("every letter of a right word is on the left")
+      tab.press_in(css("#letter-{cable}"), "enter")
+    } else {
+      tab.press("{Char(word[place])}")
+    }
+
+    if place < open[0] { continue }
+    so_far =
+      List.filled_by(size, at => if at > place and open.has(at) { u8('.') } else { word[at] })
+    expect read_panel(tab, number) == so_far.utf8_lossy()
+  }
+
+  expect is_lit(tab, number) == right_words.has(word.utf8_lossy())
+  for other in others { expect read_panel(tab, other) == filler }
+}
+
+fn lights(take game: Game, panel: Panel, word: Str) -> Bool {
+  game.plug(panel, word)
+  game.lit[panel] is not none
+}
+
+// Returns the place that the word is entered from, since some routes stop after any traced letters.
+fn go_back(tab: BrowserTab, route: Route, panel: Int, first_open: Int) -> Int {
+  match route {
+    :straight_on => {}
+    :down_and_up => for key in ["down", "up"] { tab.press(key) }
+    :left_arrows => for _ in 0..5 { tab.press("left") }
+    :first_socket => press_socket(tab, panel, 1)
+    :first_open_socket => press_socket(tab, panel, first_open + 1)
+  }
+
+  if route is :left_arrows | :first_open_socket { first_open } else { 0 }
+}
+
+// This runs the same handlers as a click, which would move the test to Chromium and slow it down.
+fn press_socket(tab: BrowserTab, panel: Int, letter: Int) {
+  tab.press_in(css("#socket-{panel}-{letter}"), "enter")
 }
