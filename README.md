@@ -20,6 +20,19 @@ It's written in Stet, whose pages are experimental. This one has only been tried
     stet prove          # proves the claims
     stet release        # writes the site to site/dist
 
+## Changing a guess
+
+A socket is open if its cable hasn't been traced or combed. When every socket of a dark panel holds
+a letter, a letter that's typed or tapped into its first open socket begins a new word, however the
+cursor got there. The panel's other pencilled letters go at once, before anything is judged. Traced
+letters stay, and may be typed or skipped. Other panels keep their letters, and choosing a panel or
+moving through it erases nothing.
+
+That has two limits:
+
+- A letter in a later socket replaces just that letter.
+- A panel that's only partly filled keeps its letters, and lights as soon as they make a right word.
+
 ## The rules that it keeps
 
 Most tangles have several answers, so the game doesn't hide just one. It finds them all, and keeps
@@ -36,9 +49,12 @@ These are **proved**, for any tangle and any sequence of moves:
   ever changes, and there's always an answer that agrees with all of them.
 - **Any hidden cable can be traced.** That shows one cable and counts as one trace. Asking for a
   known cable counts as none.
+- **A new word isn't mixed with an old guess.** A letter that goes into the first open socket of a
+  full panel is the only pencilled letter left there. One that goes into any other socket under the
+  cursor changes just that socket. No letter changes a panel other than the chosen one.
 
-The spec leaves one thing open, which is whether a solved panel can be changed. Here it can't: its
-cables count as traced, free of charge, so a later trace has to agree with them.
+A lit panel is final. Its combed cables count as traced, free of charge, so a later trace has to
+agree with them.
 
 These are **only tested**:
 
@@ -47,8 +63,10 @@ These are **only tested**:
 - Every job has an answer in everyday words, and whatever you light, the rest can be finished with
   everyday words or those with an S added.
 - In every job, a panel's cables are all combed as soon as it lights.
-- All of the page: typing and tapping, the advice, the drawing, the pay and the stars, saving, and
-  playing in two tabs.
+- A whole word that's entered over a wrong guess is judged as it would be in an empty panel, and
+  none of it spills into another. That's tried on drawn jobs, traces, guesses and routes back.
+- The rest of the page: moving the cursor, typing on after a full panel, typing or skipping traced
+  letters, the advice, the drawing, the pay and the stars, saving, and playing in two tabs.
 
 The list has about 7,600 words, and was written for this game. It leaves out some real ones.
 

@@ -22,6 +22,7 @@ pub view Help(on.close) {
       <li>
         <strong>"Guessing is free."</strong>
         " A panel lights up if its word fits its bundles, and leaves letters that can fill the rest."
+        " In a full panel, a letter in the first untraced socket clears your old guess and begins a new word."
       </li>
       <li>
         <strong>"Start with awkward letters."</strong>

@@ -102,10 +102,9 @@ pub fn Pencil.write(edit self, game: Game, mark: Mark) {
 
   // Anywhere else in a panel, it replaces just one letter.
   claim if not (old self).is_at_start_of_guess(game) and (old self).takes(game, mark) {
-    (old self).cursor(game) is some(chosen)
-      and every socket: Socket {
-        @marks.get(socket) == if socket == chosen { some(mark) } else { old @marks.get(socket) }
-      }
+    (old self).cursor(game) is some(chosen) and every socket: Socket {
+      @marks.get(socket) == if socket == chosen { some(mark) } else { old @marks.get(socket) }
+    }
   }
 
   claim @panel == old @panel
@@ -127,6 +126,9 @@ pub fn Pencil.write(edit self, game: Game, mark: Mark) {
   }
 
   socket = @cursor(game) else return
+
+  // A letter in a whole word's first open socket begins one too, or a mix of the two could light.
+  if @free_places(game).first() == socket.place and @word(game, @panel) is not none { @clear() }
   @marks[socket] = mark
   @place = socket.place + 1
 }

@@ -54,6 +54,15 @@ test "one letter of a word can be replaced or erased" {
   expect first_panel(pencil, game) == "SO_O"
 }
 
+test "a new word's first open socket can take the same letter as the traced one before it" {
+  var game = sample_game(), pencil = Pencil()
+  game.trace(:right(socket(0, 0)))
+  type_letters(edit pencil, game, "CLOS")
+  pencil.move_to(socket(0, 1))
+  type_letters(edit pencil, game, "C")
+  expect first_panel(pencil, game) == "CC__"
+}
+
 test "a word that was begun at its end keeps those letters" {
   game = sample_game()
   var pencil = Pencil()
