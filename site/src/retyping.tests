@@ -93,6 +93,25 @@ test "a panel that's partly filled keeps its letters, and lights once they make 
   expect read_panel(tab, 1) == "CHEW" and is_lit(tab, 1)
 }
 
+// CHEW lights without its traced W being typed, and the cursor moves on to a guess in panel 2.
+fn skip_an_ending() -> BrowserTab {
+  tab = open_office()
+  click_socket(tab, 2, 1)
+  type_word(tab, "peed")
+  trace_end(tab, "Panel 1, letter 4: blank")
+  click_socket(tab, 1, 1)
+  type_word(tab, "che")
+  expect is_lit(tab, 1) and read_panel(tab, 2) == "PEED"
+  tab
+}
+
+test "a new word can begin with the letter that was skipped at the end of the last one" {
+  tab = skip_an_ending()
+  click_socket(tab, 2, 1)
+  type_word(tab, "weep")
+  expect read_panel(tab, 2) == "WEEP"
+}
+
 // The ways back to the start of a panel whose guess has just been typed.
 type Route = straight_on | down_and_up | left_arrows | first_socket | first_open_socket
 
