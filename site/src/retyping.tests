@@ -3,6 +3,7 @@ import sim
 import test_tabs { BrowserTab, css, open_tab }
 import ./game { Game, Socket }
 import ./jobs { Job }
+import ./keys
 import ./tangle { Panel }
 import ./page_helpers { open_office, read_meter, read_panel, trace_end, type_word }
 
@@ -110,6 +111,20 @@ test "a new word can begin with the letter that was skipped at the end of the la
   click_socket(tab, 2, 1)
   type_word(tab, "weep")
   expect read_panel(tab, 2) == "WEEP"
+}
+
+test "after any command or any click on the right, the next letter is written" {
+  tab = skip_an_ending()
+  commands = keys.commands
+  at = each(0..commands.size + 4)
+  if at < commands.size {
+    tab.press(commands[at].keys)
+  } else {
+    click_socket(tab, at - commands.size + 1, 1)
+  }
+
+  type_word(tab, "w")
+  expect tab.texts(css(".panel:not(.lit) .socket")).count(text => text == "W") == 1
 }
 
 // The ways back to the start of a panel whose guess has just been typed.
