@@ -33,6 +33,10 @@ That has two limits:
 - A letter in a later socket replaces just that letter.
 - A panel that's only partly filled keeps its letters, and lights as soon as they make a right word.
 
+A word can light before its ending is typed, if that was already in place. Typing the ending anyway
+doesn't spill into the next panel. So to begin the next word with that same letter, click its socket
+or press Left first.
+
 ## The rules that it keeps
 
 Most tangles have several answers, so the game doesn't hide just one. It finds them all, and keeps

@@ -37,6 +37,9 @@ pub fn Pencil.leave_lit_panel(edit self, game: Game, was_typing: Bool) {
   if was_typing { @overrun = rest }
 }
 
+// The player has done something other than type, so their next letter isn't the last word's ending.
+pub fn Pencil.end_overrun(edit self) { @overrun = [] }
+
 // Moves to the start of the next dark panel, going down for a step of 1, and up for -1.
 pub fn Pencil.change_panel(edit self, game: Game, step: Int) {
   for distance in 1..=panel_count {

@@ -71,20 +71,24 @@ pub fn press_letter(cable: Int) {
 }
 
 pub fn press_socket(socket: Socket) {
+  @pencil.end_overrun()
   if @is_probing { trace_cable(:right(socket)) } else { select(socket) }
 }
 
 pub fn toggle_probe() {
+  @pencil.end_overrun()
   @is_probing = not @is_probing and not @game.is_won()
   @just_traced = none
 }
 
 pub fn erase() {
+  @pencil.end_overrun()
   put_down_probe()
   @pencil.erase(@game)
 }
 
 pub fn cancel() {
+  @pencil.end_overrun()
   if not @is_probing { @pencil.clear() }
   put_down_probe()
 }
@@ -94,7 +98,10 @@ pub fn change_panel(step: Int) {
   @just_traced = none
 }
 
-pub fn change_place(step: Int) { @pencil.change_place(@game, step) }
+pub fn change_place(step: Int) {
+  @pencil.end_overrun()
+  @pencil.change_place(@game, step)
+}
 
 fn put_down_probe() {
   @is_probing = false
