@@ -53,9 +53,9 @@ These are **proved**, for any tangle and any sequence of moves:
   ever changes, and there's always an answer that agrees with all of them.
 - **Any hidden cable can be traced.** That shows one cable and counts as one trace. Asking for a
   known cable counts as none.
-- **A new word isn't mixed with an old guess.** A letter that goes into the first open socket of a
-  full panel is the only pencilled letter left there. One that goes into any other socket under the
-  cursor changes just that socket. No letter changes a panel other than the chosen one.
+- **A new word isn't mixed with an old guess.** With the cursor on the first open socket of a full
+  panel, the letter that's written there is the panel's only pencilled one. With the cursor on any
+  other socket, just that socket changes. Writing never changes another panel's pencilled letters.
 
 A lit panel is final. Its combed cables count as traced, free of charge, so a later trace has to
 agree with them.
@@ -69,8 +69,9 @@ These are **only tested**:
 - In every job, a panel's cables are all combed as soon as it lights.
 - A whole word that's entered over a wrong guess is judged as it would be in an empty panel, and
   none of it spills into another. That's tried on drawn jobs, traces, guesses and routes back.
-- The rest of the page: moving the cursor, typing on after a full panel, typing or skipping traced
-  letters, the advice, the drawing, the pay and the stars, saving, and playing in two tabs.
+- The rest of the page: where the cursor is, typing on past the end of a panel, typing or skipping
+  traced letters and endings, the advice, the drawing, the pay and the stars, saving, and playing
+  in two tabs.
 
 The list has about 7,600 words, and was written for this game. It leaves out some real ones.
 
