@@ -7,6 +7,12 @@ pub fn type_word(tab: BrowserTab, word: Str) {
   for char in word.chars { tab.press("{char}") }
 }
 
+pub fn click_socket(tab: BrowserTab, panel: Int, letter: Int) {
+  tab.click(css("#socket-{panel}-{letter}"))
+}
+
+pub fn is_lit(tab: BrowserTab, panel: Int) -> Bool { tab.count(css("#panel-{panel}.lit")) == 1 }
+
 // A right-hand panel's letters, with a dot for each blank.
 pub fn read_panel(tab: BrowserTab, number: Int) -> Text {
   tab.texts(css("#panel-{number} .socket"))

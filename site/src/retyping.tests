@@ -5,18 +5,12 @@ import ./game { Game, Socket }
 import ./jobs { Job }
 import ./keys
 import ./tangle { Panel }
-import ./page_helpers { open_office, read_meter, read_panel, trace_end, type_word }
+import ./page_helpers { click_socket, is_lit, open_office, read_meter, read_panel, trace_end, type_word }
 
 with test_tabs
 
 // This is BUD BAY FRY LAD, and its first panel can be BAD, DAB or DAY.
 fn open_closet() -> BrowserTab { open_tab("/?job=closet-1") }
-
-fn click_socket(tab: BrowserTab, panel: Int, letter: Int) {
-  tab.click(css("#socket-{panel}-{letter}"))
-}
-
-fn is_lit(tab: BrowserTab, panel: Int) -> Bool { tab.count(css("#panel-{panel}.lit")) == 1 }
 
 test "a word that's typed over an old guess lights its panel, and its answer wins" {
   tab = open_closet()
