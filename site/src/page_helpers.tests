@@ -11,6 +11,11 @@ pub fn click_socket(tab: BrowserTab, panel: Int, letter: Int) {
   tab.click(css("#socket-{panel}-{letter}"))
 }
 
+// This runs the same handlers as a click, which would move the test to Chromium and slow it down.
+pub fn press_socket(tab: BrowserTab, panel: Int, letter: Int) {
+  tab.press_in(css("#socket-{panel}-{letter}"), "enter")
+}
+
 pub fn is_lit(tab: BrowserTab, panel: Int) -> Bool { tab.count(css("#panel-{panel}.lit")) == 1 }
 
 // A right-hand panel's letters, with a dot for each blank.

@@ -52,6 +52,7 @@ pub fn Pencil.change_panel(edit self, game: Game, step: Int) {
 }
 
 pub fn Pencil.change_place(edit self, game: Game, step: Int) {
+  @end_overrun()
   from = @cursor(game)?.place else game.tangle.socket_count(@panel)
   places = @free_places(game)
   next = if step > 0 {
@@ -160,6 +161,7 @@ fn Pencil.passes_over(edit self, game: Game, char: u8) -> Bool {
 
 // Erases the letter under the cursor, or else the one before it.
 pub fn Pencil.erase(edit self, game: Game) {
+  @end_overrun()
   if not (@cursor(game) is some(socket) and @marks.has(socket)) { @change_place(game, -1) }
   if @cursor(game) is some(socket) { _ = @marks.swap_remove(socket) }
 }
@@ -173,4 +175,50 @@ pub fn Pencil.clear(edit self) {
 fn Pencil.free_places(self, game: Game) -> List<Int> {
   places = List.filled_by(game.tangle.socket_count(@panel), place => place)
   places.filter(place => game.char_at(Socket { panel: @panel, place }) is none)
+}
+
+// What the player can do to the pencil between letters. `stay` is a click that doesn't move it.
+type Route = choose(Socket) | arrow(step: Int) | erase | stay
+
+// A player who goes to the first open socket of an empty panel or a whole guess, and enters a word
+// that agrees with its traced letters, is left with just that word, whatever they did before.
+pub proof fn whole_word_is_kept(earlier: Pencil, game: Game, route: Route, word: [Mark]) {
+  spec start = earlier.after_route(game, route)
+
+  require start.is_ready_for(game, word)
+
+  claim every place in 0..word.size {
+    start.after_word(game, word).char_at(game, Socket { panel: start.panel, place })
+      == word[place].char
+  }
+}
+
+// This is only what the player can see: the cursor, the panel's letters, and their own word.
+spec fn Pencil.is_ready_for(self, game: Game, word: [Mark]) -> Bool {
+  word.size == game.tangle.socket_count(@panel)
+    and @cursor(game) is some(first)
+    and every place in 0..word.size {
+      socket = Socket { panel: @panel, place }
+      if game.char_at(socket) is some(traced) {
+        word[place].char == traced
+      } else {
+        place >= first.place and @marks.has(socket) == @marks.has(first)
+      }
+    }
+}
+
+fn Pencil.after_route(take self, game: Game, route: Route) -> Pencil {
+  match route {
+    :choose(socket) => @move_to(socket)
+    :arrow(step) => @change_place(game, step)
+    :erase => @erase(game)
+    :stay => @end_overrun()
+  }
+
+  self
+}
+
+fn Pencil.after_word(take self, game: Game, word: [Mark]) -> Pencil {
+  for mark in word { @write(game, mark) }
+  self
 }

@@ -5,7 +5,9 @@ import ./game { Game, Socket }
 import ./jobs { Job }
 import ./keys
 import ./tangle { Panel }
-import ./page_helpers { click_socket, is_lit, open_office, read_meter, read_panel, trace_end, type_word }
+import ./page_helpers {
+  click_socket, is_lit, open_office, press_socket, read_meter, read_panel, trace_end, type_word,
+}
 
 with test_tabs
 
@@ -122,7 +124,7 @@ test "after any command or any click on the right, the next letter is written" {
 }
 
 // The ways back to the start of a panel whose guess has just been typed.
-type Route = straight_on | down_and_up | left_arrows | first_socket | first_open_socket
+type Route = straight_on | down_and_up | left_arrows | backspaces | first_socket | first_open_socket
 
 data Entry { route: Route, is_tapped: Bool, skips_traced: Bool, is_misspelled: Bool }
 
@@ -166,12 +168,16 @@ test "any word over any whole guess is judged alone, and stays in its panel" (
   press_socket(tab, number, 1)
   type_word(tab, guess.utf8_lossy())
 
-  start = go_back(tab, entry.route, number, open[0])
+  go_back(tab, entry.route, number, open)
+  if entry.route == :backspaces {
+    for place in open { guess[place] = '.' }
+  }
+
   expect read_panel(tab, number) == guess.utf8_lossy() and not is_lit(tab, number)
 
   // If a letter repeats, the page can't tell skipping a traced one from typing it.
   skips_traced = entry.skips_traced and Set.of(word).size == size
-  for place in start..size {
+  for place in 0..size {
     if skips_traced and not open.has(place) { continue }
     if entry.is_tapped {
       cable = game.link_at(:right(Socket { panel, place }))?.cable
@@ -182,10 +188,11 @@ test "any word over any whole guess is judged alone, and stays in its panel" (
       tab.press("{Char(word[place])}")
     }
 
-    if place < open[0] { continue }
+    // Traced letters at the start erase nothing, unless they're typed on from the guess's end.
+    is_begun = place >= open[0] or entry.route == :straight_on
     so_far =
       List.filled_by(size, at => if at > place and open.has(at) { u8('.') } else { word[at] })
-    expect read_panel(tab, number) == so_far.utf8_lossy()
+    expect read_panel(tab, number) == (if is_begun { so_far } else { guess }).utf8_lossy()
   }
 
   expect is_lit(tab, number) == right_words.has(word.utf8_lossy())
@@ -197,20 +204,13 @@ fn lights(take game: Game, panel: Panel, word: Str) -> Bool {
   game.lit[panel] is not none
 }
 
-// Returns the place that the word is entered from, since some routes stop after any traced letters.
-fn go_back(tab: BrowserTab, route: Route, panel: Int, first_open: Int) -> Int {
+fn go_back(tab: BrowserTab, route: Route, panel: Int, open: [Int]) {
   match route {
     :straight_on => {}
     :down_and_up => for key in ["down", "up"] { tab.press(key) }
     :left_arrows => for _ in 0..5 { tab.press("left") }
+    :backspaces => for _ in open { tab.press("backspace") }
     :first_socket => press_socket(tab, panel, 1)
-    :first_open_socket => press_socket(tab, panel, first_open + 1)
+    :first_open_socket => press_socket(tab, panel, open[0] + 1)
   }
-
-  if route is :left_arrows | :first_open_socket { first_open } else { 0 }
-}
-
-// This runs the same handlers as a click, which would move the test to Chromium and slow it down.
-fn press_socket(tab: BrowserTab, panel: Int, letter: Int) {
-  tab.press_in(css("#socket-{panel}-{letter}"), "enter")
 }

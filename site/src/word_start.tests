@@ -1,7 +1,10 @@
 // A panel's first open socket is the start of its word, even behind traced letters.
+import sim
 import test_tabs { BrowserTab, css, open_tab, wait }
+import ./jobs { Job }
+import ./keys
 import ./page_helpers {
-  click_socket, is_lit, open_office, read_meter, read_panel, trace_end, type_word,
+  click_socket, is_lit, open_office, press_socket, read_meter, read_panel, trace_end, type_word,
 }
 
 with test_tabs
@@ -112,4 +115,68 @@ test "a move in another tab doesn't interrupt a word's traced letters" {
   wait(1s)
   type_word(tab, "c")
   expect read_panel(tab, 3) == "F..." and read_panel(tab, 1) == "CC.."
+}
+
+test "however the player wanders to the first open socket, the panel holds the word they enter" (
+  job: Job,
+) {
+  set_time_limit(3m)
+
+  tab = open_tab("/?job={job.id()}")
+  size = job.room.word_size
+  for letter in 1..=Sim.below(size) {
+    tab.press("/")
+    press_socket(tab, 1, letter)
+  }
+
+  if Sim.below(2) == 0 {
+    type_word(tab, "Q".repeat(size - tab.count(css(".socket.known"))))
+  }
+
+  for _ in 0..Sim.below(6) { _ = wander(tab, size) }
+  while not (wander(tab, size) and is_at_start(tab)) {}
+
+  // The word often repeats a traced letter, since that's when a lost place shows.
+  panel = chosen_panel(tab)
+  before = List.filled_by(4, index => read_panel(tab, index + 1))
+  letters = tab.texts(css(".chosen .socket.known")) + ["Q"]
+  var word = ""
+  for place in 0..size {
+    is_traced = tab.count(css("#socket-{panel}-{place + 1}.known")) == 1
+    word.add(if is_traced { "{Char(before[panel - 1][place])}" } else { sim.one_of(letters) })
+  }
+
+  type_word(tab, word)
+  for number in 1..=4 {
+    expect read_panel(tab, number) == if number == panel { word } else { before[number - 1] }
+  }
+}
+
+// Does one thing at random, and returns whether it was something other than typing.
+fn wander(tab: BrowserTab, size: Int) -> Bool {
+  panel = chosen_panel(tab)
+  match Sim.below(6) {
+    0 | 1 => {
+      type_word(tab, tab.texts(css(".chosen .socket.known")).first() else "Q")
+      return false
+    }
+    2 => press_socket(tab, panel, Sim.below(size) + 1)
+    3 => tab.press_in("Erase", "enter")
+    else => tab.press(sim.one_of(keys.commands).keys)
+  }
+
+  true
+}
+
+fn chosen_panel(tab: BrowserTab) -> Int {
+  [1, 2, 3, 4].first_where(number => tab.count(css("#panel-{number}.chosen")) == 1)
+    else panic("no panel is chosen")
+}
+
+// Whether the page shows the cursor on the first open socket of an empty panel or a whole guess.
+fn is_at_start(tab: BrowserTab) -> Bool {
+  open = tab.texts(css(".chosen .socket:not(.known)"))
+  tab.count(css(".chosen .cursor")) == 1
+    and tab.count(css(".chosen .socket:not(.known) ~ .cursor")) == 0
+    and open.all(text => text.is_empty() == open[0].is_empty())
 }

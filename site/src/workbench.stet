@@ -82,7 +82,6 @@ pub fn toggle_probe() {
 }
 
 pub fn erase() {
-  @pencil.end_overrun()
   put_down_probe()
   @pencil.erase(@game)
 }
@@ -98,10 +97,7 @@ pub fn change_panel(step: Int) {
   @just_traced = none
 }
 
-pub fn change_place(step: Int) {
-  @pencil.end_overrun()
-  @pencil.change_place(@game, step)
-}
+pub fn change_place(step: Int) { @pencil.change_place(@game, step) }
 
 fn put_down_probe() {
   @is_probing = false
