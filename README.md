@@ -23,19 +23,32 @@ It's written in Stet, whose pages are experimental. This one has only been tried
 ## Changing a guess
 
 A socket is open if its cable hasn't been traced or combed. When every socket of a dark panel holds
-a letter, a letter that's typed or tapped into its first open socket begins a new word, however the
-cursor got there. The panel's other pencilled letters go at once, before anything is judged. Traced
-letters stay, and may be typed or skipped. Other panels keep their letters, and choosing a panel or
-moving through it erases nothing.
+a letter, a letter that's written in its first open socket begins a new word, however the cursor got
+there. The panel's other pencilled letters go at once, before anything is judged. Traced letters
+stay. Other panels keep their letters, and choosing a panel or moving through it erases nothing.
 
 That has two limits:
 
 - A letter in a later socket replaces just that letter.
 - A panel that's only partly filled keeps its letters, and lights as soon as they make a right word.
 
-A word can light before its ending is typed, if that was already in place. Typing the ending anyway
-doesn't spill into the next panel. So to begin the next word with that same letter, click its socket
-or press Left first.
+## Traced letters
+
+When a click, an arrow key, Backspace, Erase or a trace leaves the cursor on a panel's first open
+socket, you're at the start of the word, as you are after Escape. Picking up or putting down the
+probe there does the same. You may type or tap the traced letters, or skip them. A letter that
+matches the traced letter that's next is taken as that letter, and erases nothing.
+
+**Entering the whole word is the sure way.** The page can't always tell whether a traced letter is
+being entered or skipped, so skipping has three limits:
+
+- A traced letter can't be skipped if the next letter that you enter is the same. With its first E
+  traced, EEL has to be entered in full, and so does DEEP, where DEP doesn't work.
+- Of traced letters that are side by side, you can't skip one and then enter the next. With F and O
+  traced, FOCUS, FCUS and CUS work, but OCUS doesn't.
+- A skipped ending is still waited for. A word can light before its ending is typed, if that was
+  already in place, and typing the ending anyway doesn't spill into the next panel. So to begin the
+  next word with that same letter, click its socket or press Left first.
 
 ## The rules that it keeps
 
@@ -56,6 +69,10 @@ These are **proved**, for any tangle and any sequence of moves:
 - **A new word isn't mixed with an old guess.** With the cursor on the first open socket of a full
   panel, the letter that's written there is the panel's only pencilled one. With the cursor on any
   other socket, just that socket changes. Writing never changes another panel's pencilled letters.
+- **A whole word comes out as it was entered.** If choosing a socket, an arrow key or erasing leaves
+  the cursor on the first open socket of an empty or full panel, and you enter a whole word that
+  agrees with its traced letters, the panel holds just that word. That's proved of the pencil, with
+  nothing traced or lit partway through the word. The keys and clicks that drive it are only tested.
 
 A lit panel is final. Its combed cables count as traced, free of charge, so a later trace has to
 agree with them.
@@ -69,9 +86,11 @@ These are **only tested**:
 - In every job, a panel's cables are all combed as soon as it lights.
 - A whole word that's entered over a wrong guess is judged as it would be in an empty panel, and
   none of it spills into another. That's tried on drawn jobs, traces, guesses and routes back.
-- The rest of the page: where the cursor is, typing on past the end of a panel, typing or skipping
-  traced letters and endings, the advice, the drawing, the pay and the stars, saving, and playing
-  in two tabs.
+- After a random run of keys, clicks and traces that ends at the start of a word, the page shows
+  the word that's entered.
+- The rest of the page: where the cursor is, typing on past the end of a panel, skipping traced
+  letters and endings, the advice, the drawing, the pay and the stars, saving, and playing in two
+  tabs.
 
 The list has about 7,600 words, and was written for this game. It leaves out some real ones.
 

@@ -10,6 +10,8 @@ pub type Pencil {
   pub readonly panel: Panel = 0,
   // The place for the next letter. It's past the end once the whole word has been typed.
   place: Int = 0,
+  // Whether the last thing that the player did was to enter a letter that was already traced.
+  has_just_passed: Bool = false,
   marks: Map<Socket, Mark> = Map(),
   // A word whose ending was already in place lights before it's all typed. This is that ending.
   overrun: List<u8> = [],
@@ -25,7 +27,7 @@ pub fn Pencil.for_game(game: Game) -> Pencil {
 pub fn Pencil.move_to(edit self, socket: Socket) {
   @panel = socket.panel
   @place = socket.place
-  @overrun = []
+  @interrupt()
 }
 
 // Moves on from a panel that has lit. If the player goes on to type the rest of its word, those
@@ -37,8 +39,12 @@ pub fn Pencil.leave_lit_panel(edit self, game: Game, was_typing: Bool) {
   if was_typing { @overrun = rest }
 }
 
-// The player has done something other than type, so their next letter isn't the last word's ending.
-pub fn Pencil.end_overrun(edit self) { @overrun = [] }
+// The player has done something other than type, so their next letter doesn't carry on from the
+// last.
+pub fn Pencil.interrupt(edit self) {
+  @overrun = []
+  @has_just_passed = false
+}
 
 // Moves to the start of the next dark panel, going down for a step of 1, and up for -1.
 pub fn Pencil.change_panel(edit self, game: Game, step: Int) {
@@ -52,7 +58,7 @@ pub fn Pencil.change_panel(edit self, game: Game, step: Int) {
 }
 
 pub fn Pencil.change_place(edit self, game: Game, step: Int) {
-  @end_overrun()
+  @interrupt()
   from = @cursor(game)?.place else game.tangle.socket_count(@panel)
   places = @free_places(game)
   next = if step > 0 {
@@ -111,6 +117,22 @@ pub fn Pencil.write(edit self, game: Game, mark: Mark) {
     }
   }
 
+  // The next letter then falls just after it.
+  claim if (old self).takes(game, mark) {
+    (old self).cursor(game) is some(chosen)
+      and @next_place(game) == chosen.place + 1
+      and @overrun.is_empty()
+  }
+
+  // A letter that matches the traced one that's next is taken as that letter, and erases nothing.
+  spec next = Socket { panel: old @panel, place: (old self).next_place(game) }
+  claim if old @overrun.is_empty() and game.char_at(next) == mark.char {
+    identical(@marks, old @marks)
+      and @place == next.place + 1
+      and @next_place(game) == @place
+      and @overrun.is_empty()
+  }
+
   claim @panel == old @panel
   claim every socket: Socket {
     socket.panel == @panel or @marks.get(socket) == old @marks.get(socket)
@@ -122,6 +144,7 @@ pub fn Pencil.write(edit self, game: Game, mark: Mark) {
   }
 
   @overrun = []
+  @place = @next_place(game)
   if @passes_over(game, mark.char) { return }
   if @cursor(game) is none {
     // A letter after a whole word begins the next guess.
@@ -149,19 +172,30 @@ spec fn Pencil.is_at_start_of_guess(self, game: Game) -> Bool {
 spec fn Pencil.takes(self, game: Game, mark: Mark) -> Bool {
   @cursor(game) is not none
     and (@overrun.first() != mark.char or mark.tapped is not none)
-    and game.char_at(Socket { panel: @panel, place: @place }) != mark.char
+    and game.char_at(Socket { panel: @panel, place: @next_place(game) }) != mark.char
+}
+
+// Where the next letter falls in the word. The first open socket stands for the word's start,
+// unless the player is partway through entering the traced letters before it.
+fn Pencil.next_place(self, game: Game) -> Int {
+  is_at_first = every place in 0..@place {
+    game.char_at(Socket { panel: @panel, place }) is not none
+  }
+
+  if is_at_first and not @has_just_passed { 0 } else { @place }
 }
 
 // Steps over the socket that's next, if this letter is already known to be there.
 fn Pencil.passes_over(edit self, game: Game, char: u8) -> Bool {
   is_known = game.char_at(Socket { panel: @panel, place: @place }) == char
   if is_known { @place += 1 }
+  @has_just_passed = is_known
   is_known
 }
 
 // Erases the letter under the cursor, or else the one before it.
 pub fn Pencil.erase(edit self, game: Game) {
-  @end_overrun()
+  @interrupt()
   if not (@cursor(game) is some(socket) and @marks.has(socket)) { @change_place(game, -1) }
   if @cursor(game) is some(socket) { _ = @marks.swap_remove(socket) }
 }
@@ -191,6 +225,9 @@ pub proof fn whole_word_is_kept(earlier: Pencil, game: Game, route: Route, word:
     start.after_word(game, word).char_at(game, Socket { panel: start.panel, place })
       == word[place].char
   }
+
+  prove start.overrun.is_empty() and not start.has_just_passed
+  prove start.has_entered(game, word, 0)
 }
 
 // This is only what the player can see: the cursor, the panel's letters, and their own word.
@@ -212,13 +249,52 @@ fn Pencil.after_route(take self, game: Game, route: Route) -> Pencil {
     :choose(socket) => @move_to(socket)
     :arrow(step) => @change_place(game, step)
     :erase => @erase(game)
-    :stay => @end_overrun()
+    :stay => @interrupt()
   }
 
   self
 }
 
 fn Pencil.after_word(take self, game: Game, word: [Mark]) -> Pencil {
-  for mark in word { @write(game, mark) }
+  proved require @has_entered(game, word, 0)
+  claim result.panel == old @panel and result.has_entered(game, word, word.size)
+
+  for count, mark in word {
+    invariant @panel == old @panel and @has_entered(game, word, count)
+
+    proof cursor_is_at_next_place(self, game, count)
+    @write(game, mark)
+  }
+
   self
+}
+
+// Whether just the first `count` letters of the word have been entered. Any old guess is still
+// whole, so long as those were all traced.
+spec fn Pencil.has_entered(self, game: Game, word: [Mark], count: Int) -> Bool {
+  word.size == game.tangle.socket_count(@panel)
+    and @overrun.is_empty()
+    and @next_place(game) == count
+    and (every place in 0..word.size {
+      game.char_at(Socket { panel: @panel, place }) is none
+        or game.char_at(Socket { panel: @panel, place }) == word[place].char
+    })
+    and (@is_at_start_of_guess(game) or every place in 0..word.size {
+      socket = Socket { panel: @panel, place }
+      game.char_at(socket) is not none
+        or if place < count { @marks.get(socket) == word[place] } else { not @marks.has(socket) }
+    })
+}
+
+proof fn cursor_is_at_next_place(pencil: Pencil, game: Game, place: Int) {
+  spec socket = Socket { panel: pencil.panel, place }
+
+  require place == pencil.next_place(game) and 0 <= place < game.tangle.socket_count(pencil.panel)
+
+  claim if game.char_at(socket) is none { pencil.cursor(game) == socket }
+
+  if game.char_at(socket) is none {
+    prove pencil.place == place or pencil.place < 0
+    prove pencil.free_places(game).has(place)
+  }
 }

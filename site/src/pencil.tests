@@ -54,11 +54,13 @@ test "one letter of a word can be replaced or erased" {
   expect first_panel(pencil, game) == "SO_O"
 }
 
-test "a new word's first open socket can take the same letter as the traced one before it" {
+test "the first open socket takes the same letter as the traced one, once that's been typed" {
   var game = sample_game(), pencil = Pencil()
   game.trace(:right(socket(0, 0)))
   type_letters(edit pencil, game, "CLOS")
   pencil.move_to(socket(0, 1))
+  type_letters(edit pencil, game, "C")
+  expect first_panel(pencil, game) == "CLOS"
   type_letters(edit pencil, game, "C")
   expect first_panel(pencil, game) == "CC__"
 }

@@ -97,6 +97,15 @@ test "a traced letter that's doubled has to be entered" {
   expect read_panel(tab, 2) == "DEEP" and is_lit(tab, 2)
 }
 
+test "of two traced letters, both or the second may be skipped, but not just the first" {
+  tab = open_tab("/?job=exchange-1")
+  trace_end(tab, "Panel 2, letter 1: blank")
+  trace_end(tab, "Panel 2, letter 2: blank")
+  (typed, shown) = each(("cus", "FOCUS"), ("fcus", "FOCUS"), ("ocu", "FOOCU"))
+  type_word(tab, typed)
+  expect read_panel(tab, 2) == shown
+}
+
 test "a later socket takes the same letter as the traced one before it" {
   tab = open_office()
   trace_end(tab, "Panel 2, letter 2: blank")

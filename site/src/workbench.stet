@@ -71,12 +71,12 @@ pub fn press_letter(cable: Int) {
 }
 
 pub fn press_socket(socket: Socket) {
-  @pencil.end_overrun()
+  @pencil.interrupt()
   if @is_probing { trace_cable(:right(socket)) } else { select(socket) }
 }
 
 pub fn toggle_probe() {
-  @pencil.end_overrun()
+  @pencil.interrupt()
   @is_probing = not @is_probing and not @game.is_won()
   @just_traced = none
 }
@@ -87,7 +87,7 @@ pub fn erase() {
 }
 
 pub fn cancel() {
-  @pencil.end_overrun()
+  @pencil.interrupt()
   if not @is_probing { @pencil.clear() }
   put_down_probe()
 }
