@@ -227,7 +227,6 @@ pub proof fn whole_word_is_kept(earlier: Pencil, game: Game, route: Route, word:
   }
 
   prove start.overrun.is_empty() and not start.has_just_passed
-  prove start.has_entered(game, word, 0)
 }
 
 // This is only what the player can see: the cursor, the panel's letters, and their own word.
