@@ -109,6 +109,14 @@ test "a new word can begin with the letter that was skipped at the end of the la
   expect read_panel(tab, 2) == "WEEP"
 }
 
+test "an ending that's been tapped isn't waited for again" {
+  tab = skip_an_ending()
+  tab.click("W of WEEP, goes to panel 1")
+  expect read_panel(tab, 2) == "PEED"
+  type_word(tab, "weep")
+  expect read_panel(tab, 2) == "WEEP"
+}
+
 test "after any command or any click on the right, the next letter is written" {
   tab = skip_an_ending()
   commands = keys.commands
