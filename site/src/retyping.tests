@@ -205,6 +205,13 @@ test "any word over any whole guess is judged alone, and stays in its panel" (
 
   expect is_lit(tab, number) == right_words.has(word.utf8_lossy())
   for other in others { expect read_panel(tab, other) == filler }
+
+  // Nothing is left over from a word that was entered in full, so any letter begins the next one.
+  if is_lit(tab, number) and not skips_traced {
+    next = "{Char(word[min(open[open.size - 1] + 1, size - 1)])}"
+    tab.press(next)
+    expect tab.texts(css(".chosen .socket")).join("") == next
+  }
 }
 
 fn lights(take game: Game, panel: Panel, word: Str) -> Bool {
