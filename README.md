@@ -47,8 +47,9 @@ being entered or skipped, so skipping has three limits:
 - Of traced letters that are side by side, you can't skip one and then enter the next. With F and O
   traced, FOCUS, FCUS and CUS work, but OCUS doesn't.
 - A skipped ending is still waited for. A word can light before its ending is typed, if that was
-  already in place, and typing the ending anyway doesn't spill into the next panel. So to begin the
-  next word with that same letter, click its socket or press Left first.
+  already in place. Typing the ending anyway, or tapping the letters that are wired to it, doesn't
+  spill into the next panel. So if you skip it, and want to type that same letter next, click the
+  new word's first socket or press Left first.
 
 ## The rules that it keeps
 

@@ -39,6 +39,13 @@ pub fn Pencil.leave_lit_panel(edit self, game: Game, was_typing: Bool) {
   if was_typing { @overrun = rest }
 }
 
+// Takes this letter as the next of the last word's ending, if it is that.
+pub fn Pencil.passes_ending(edit self, char: u8) -> Bool {
+  is_ending = @overrun.first() == char
+  if is_ending { _ = @overrun.remove(0) }
+  is_ending
+}
+
 // The player has done something other than type, so their next letter doesn't carry on from the
 // last.
 pub fn Pencil.interrupt(edit self) {
@@ -72,6 +79,20 @@ pub fn Pencil.change_place(edit self, game: Game, step: Int) {
 
 // The socket that the next letter goes in, unless the word is complete.
 pub fn Pencil.cursor(self, game: Game) -> Socket? {
+  // It's the first open one that the pencil hasn't passed.
+  spec size = game.tangle.socket_count(@panel)
+  claim if result is some(socket) {
+    socket.panel == @panel
+      and max(@place, 0) <= socket.place < size
+      and game.char_at(socket) is none
+  }
+
+  claim every place in 0..size {
+    if place >= @place and game.char_at(Socket { panel: @panel, place }) is none {
+      result is some(socket) and socket.place <= place
+    }
+  }
+
   @free_places(game)
     .first_where(place => place >= @place)
     .map(place => Socket { panel: @panel, place })
@@ -138,13 +159,10 @@ pub fn Pencil.write(edit self, game: Game, mark: Mark) {
     socket.panel == @panel or @marks.get(socket) == old @marks.get(socket)
   }
 
-  if @overrun.first() == mark.char and mark.tapped is none {
-    _ = @overrun.remove(0)
-    return
-  }
-
+  if mark.tapped is none and @passes_ending(mark.char) { return }
   @overrun = []
   @place = @next_place(game)
+  prove @cursor(game) == (old self).cursor(game)
   if @passes_over(game, mark.char) { return }
   if @cursor(game) is none {
     // A letter after a whole word begins the next guess.
@@ -261,7 +279,6 @@ fn Pencil.after_word(take self, game: Game, word: [Mark]) -> Pencil {
   for count, mark in word {
     invariant @panel == old @panel and @has_entered(game, word, count)
 
-    proof cursor_is_at_next_place(self, game, count)
     @write(game, mark)
   }
 
@@ -283,17 +300,4 @@ spec fn Pencil.has_entered(self, game: Game, word: [Mark], count: Int) -> Bool {
       game.char_at(socket) is not none
         or if place < count { @marks.get(socket) == word[place] } else { not @marks.has(socket) }
     })
-}
-
-proof fn cursor_is_at_next_place(pencil: Pencil, game: Game, place: Int) {
-  spec socket = Socket { panel: pencil.panel, place }
-
-  require place == pencil.next_place(game) and 0 <= place < game.tangle.socket_count(pencil.panel)
-
-  claim if game.char_at(socket) is none { pencil.cursor(game) == socket }
-
-  if game.char_at(socket) is none {
-    prove pencil.place == place or pencil.place < 0
-    prove pencil.free_places(game).has(place)
-  }
 }

@@ -66,8 +66,13 @@ pub fn write(mark: Mark) {
 // A letter on the left can be tapped instead of typed, unless it's known to go to another panel.
 pub fn press_letter(cable: Int) {
   if @is_probing { return trace_cable(:left(cable)) }
-  if @game.link_at(:left(cable)) is some(link) and link.socket.panel != @pencil.panel { return }
-  write(Mark { char: @tangle.letters[cable].char, tapped: cable })
+  char = @tangle.letters[cable].char
+  if @game.link_at(:left(cable)) is some(link) and link.socket.panel != @pencil.panel {
+    // It may still be the ending of the word that has just lit.
+    _ = @pencil.passes_ending(char)
+  } else {
+    write(Mark { char, tapped: cable })
+  }
 }
 
 pub fn press_socket(socket: Socket) {
