@@ -1,4 +1,7 @@
+import codec
+import sha256
 import ./helpers { ring_game, sample_game, socket }
+import ./jobs { Job, Room, jobs_in, jobs_per_room }
 
 fn play(edit game: Game, answer: Str) {
   for to, word in answer.words().list() { game.plug(to, word) }
@@ -107,6 +110,66 @@ test "any play can be finished, and shows each cable once with its own letter" (
 
 fn expect_trace(edit game: Game, end: End) {
   expected = game.trace_count + if game.link_at(end) is none { 1 } else { 0 }
+
+  // Saved games rely on a trace following the first answer that's left, in the order of the start.
+  followed = sample.possible.first_where(wiring => is_still_possible(wiring, game))
+    else panic("no answer is left")
   game.trace(end)
-  expect game.link_at(end) is not none and game.trace_count == expected
+  link = game.link_at(end) else panic("the trace was refused")
+  expect followed[link.socket.panel].cables[link.socket.place] == link.cable
+  expect game.trace_count == expected
+}
+
+fn is_still_possible(wiring: Wiring, game: Game) -> Bool {
+  game.shown.all(link => wiring[link.socket.panel].cables[link.socket.place] == link.cable)
+    and every to in 0..4 { game.lit[to] is none or game.lit[to] == wiring[to].word }
+}
+
+// A saved game is only its moves, so what they show depends on the job, the word lists and the
+// order of the answers. Each line here is what one job has shown to players. If one no longer
+// matches, undo the change. Rewriting the line would change games that people have saved.
+const released_jobs: Str = embed "golden/jobs.txt"
+
+test "every job has the answers and shows the cables that saved games rely on" {
+  set_time_limit(3m)
+
+  lines = released_jobs.lines()
+  expect lines.size == Room.all.size * jobs_per_room
+  room = each(Room.closet, Room.office, Room.exchange)
+  for job in jobs_in(room) {
+    expect fingerprint(job) == lines[Int(room) * jobs_per_room + job.number - 1]
+  }
+}
+
+// The job's id, a hash of its tangle, its answers in order and what they show, and their words.
+fn fingerprint(job: Job) -> Text {
+  unplayed = Game.start(job.tangle()) else panic("{job.id()} has no answer")
+  var answers = List<Text>()
+  var facts: List<Text> = [jobs.write_line(unplayed.tangle), trace_all(unplayed)]
+  for wiring in unplayed.possible {
+    answer = wiring.map(patch => patch.word).join(" ")
+    cables = wiring.flat_map(patch => patch.cables).map(cable => "{cable}").join(" ")
+    facts.push("{answer} {cables}")
+    if answers.has(answer) { continue }
+    answers.push(answer)
+    for to in 0..4 {
+      var game = copy unplayed
+      game.plug(to, wiring[to].word)
+      facts.push(trace_all(game))
+    }
+  }
+
+  hash = codec.hex(sha256.sha256(facts.join("\n")))
+  "{job.id()} {hash[..12]} {unplayed.possible_words().join(" ")}"
+}
+
+// Lists every cable in the order that it's shown, tracing from each side in turn.
+fn trace_all(take game: Game) -> Text {
+  size = game.tangle.socket_count(0)
+  for at in 0..4 * size {
+    game.trace(:right(socket(3 - at / size, at % size)))
+    game.trace(:left(at))
+  }
+
+  game.shown.map(link => "{link.cable}>{link.socket.panel}.{link.socket.place}").join(",")
 }

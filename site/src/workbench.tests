@@ -12,6 +12,17 @@ test "a reload keeps the lit panels, and doesn't refund a trace" {
   expect read_meter(tab) == ["1", "$150"] and tab.count(css("#panel-2.chosen")) == 1
 }
 
+// Closet 1 has eight answers, and its third panel could as well be BUR, and its fourth DAB.
+test "a game that an earlier release saved shows the same words and cables" {
+  moves = `{"plug":[0,"DAY"]},{"trace":{"left":7}},{"trace":{"right":{"panel":3,"place":0}}}`
+  tab = open_office()
+  tab.store(:local, "logbook", `{"last_job":"closet-1","moves":{"closet-1":[` + moves + "]}}")
+  tab.visit("/")
+  expect [1, 2, 3, 4].map(number => read_panel(tab, number)) == ["DAY", "...", "R..", "B.."]
+  expect tab.is_visible("B of BAY, goes to panel 4") and tab.is_visible("A of LAD, goes to panel 1")
+  expect read_meter(tab) == ["2", "$100"]
+}
+
 test "the page opens at the job in its link, or else the last one played, or else the first" {
   tab = open_tab(each("/", "/?job=attic-99"))
   expect tab.texts(css(".letter")).join("") == "BUDBAYFRYLAD"
