@@ -75,12 +75,30 @@ pub fn patches(tangle: Tangle, to: Panel, words: [Text]) -> List<Patch> {
     counted_by_panel(tangle, patch.cables)
   }
 
+  // Nearly every word needs a letter that can't get here, which is far quicker to see than to wire.
+  is_fed = letters_fed(tangle, to)
   var found = List<Patch>()
   for word in words {
-    if word.size == size { found.append(patches_for(tangle, to, word)) }
+    if word.size == size and word.bytes.all(char => is_fed[char]) {
+      found.append(patches_for(tangle, to, word))
+    }
   }
 
   found
+}
+
+// For each letter, whether it's in a word that has a bundle to this panel.
+fn letters_fed(tangle: Tangle, to: Panel) -> [Bool; 256] {
+  claim every letter in tangle.letters {
+    if tangle.bundles[letter.panel][to] > 0 { result[letter.char] }
+  }
+
+  var is_fed = [false; 256]
+  for letter in tangle.letters {
+    if tangle.bundles[letter.panel][to] > 0 { is_fed[letter.char] = true }
+  }
+
+  is_fed
 }
 
 // Every way to wire this word into a right-hand panel.
