@@ -21,6 +21,35 @@ test "the job board counts the jobs that are done, and what they paid" {
   expect tab.texts(css(".tally")) == ["Words of 3 letters. 0 of 40 done, and $0 earned."]
 }
 
+test "a job whose saved word no longer lights is only begun, until it's won again" {
+  tab = open_office()
+  type_word(tab, "chewdeepfernwild")
+  edited = (tab.stored(:local, "logbook") else "").replace("WILD", "XXXX")
+  tab.store(:local, "logbook", edited, is_heard: false)
+  tab.reload()
+  expect tab.count(css(".lit")) == 3
+  tab.click("Office 1")
+  expect tab.is_visible("Office 1, begun")
+  expect tab.texts(css(".tally")) == ["Words of 4 letters. 0 of 40 done, and $0 earned."]
+
+  tab.click("Office 1, begun")
+  type_word(tab, "wild")
+  tab.click("Office 1")
+  expect tab.is_visible("Office 1, 3 stars")
+  expect tab.texts(css(".tally")) == ["Words of 4 letters. 1 of 40 done, and $160 earned."]
+}
+
+test "the board charges only for the saved traces that the job charges for" {
+  traces = `{"trace":{"left":0}},`.repeat(20) + `{"trace":{"left":99}}`
+  tab = open_office()
+  tab.store(:local, "logbook", `{"moves":{"office-1":[` + traces + "]}}")
+  type_word(tab, "chewdeepfernwild")
+  expect advice_line(tab) == "Untangled with 1 trace. You earned $150."
+  tab.click("Office 1")
+  expect tab.is_visible("Office 1, 2 stars")
+  expect tab.texts(css(".tally")) == ["Words of 4 letters. 1 of 40 done, and $150 earned."]
+}
+
 test "changing jobs leaves the pencil and the probe behind, and keeps the progress" {
   tab = open_office()
   type_word(tab, "chewde")
