@@ -2,6 +2,7 @@
 import widgets/dialog
 import widgets/tabs
 import ./jobs { Job, Room, jobs_in, jobs_per_room }
+import ./logbook { Progress }
 import ./pay
 import ./receipt_view { Stars }
 import ./workbench
@@ -29,9 +30,10 @@ pub view JobBoard(on.close) {
         "Words of {@room.word_size} letters. {@tally.done} of {jobs_per_room} done, and ${@tally.earned.with_commas()} earned."
       </p>
       <div class="jobs">
-        for job in jobs_in(@room) key job.id() {
+        for at, job in jobs_in(@room) key job.id() {
           <JobTile
             job={job}
+            progress={@tally.jobs[at]}
             on.pick={
               workbench.open(job)
               on.close()
@@ -43,9 +45,8 @@ pub view JobBoard(on.close) {
   </dialog.Dialog>
 }
 
-view JobTile(job: Job, on.pick) {
-  live progress = workbench.book.progress(job)
-  live state = match @progress {
+view JobTile(job: Job, progress: Progress, on.pick) {
+  live state = match progress {
     :untouched => ""
     :begun => ", begun"
     :done(trace_count) => ", {pay.stars(trace_count).with_noun("star", "stars")}"
@@ -53,13 +54,13 @@ view JobTile(job: Job, on.pick) {
 
   <button
     class="plain job"
-    class.done={@progress is :done(_)}
+    class.done={progress is :done(_)}
     aria-label="{job.title()}{@state}"
     aria-current={job == workbench.job}
     on.click={on.pick()}
   >
     "{job.number}"
-    match @progress {
+    match progress {
       :untouched => {}
       :begun => <small>"begun"</small>
       :done(trace_count) => <Stars count={pay.stars(trace_count)}/>

@@ -4,7 +4,7 @@ import json { Json }
 import ./game { End, Game }
 import ./jobs { Job, Room, jobs_in }
 import ./pay
-import ./tangle { Panel, panel_count }
+import ./tangle { Panel }
 
 pub type Move = trace(end: End) | plug(panel: Panel, word: Text)
 Move is Json
@@ -15,37 +15,45 @@ Logbook is Json
 
 pub type Progress = untouched | begun | done(trace_count: Int)
 
-pub data Tally { done: Int = 0, earned: Int = 0 }
+// A room on the job board. `jobs` has the progress of each of its jobs, in order.
+pub data Tally { jobs: List<Progress>, done: Int, earned: Int }
 
-// Returns false if the move makes no difference.
-fn make(edit game: Game, move: Move) -> Bool {
-  before = (game.trace_count, copy game.lit)
+// The job's game before any move.
+pub fn unplayed(job: Job) -> Game {
+  Game.start(job.tangle()) else panic("every job has an answer")
+}
+
+fn after(take game: Game, move: Move) -> Game {
   match move {
     :trace(end) => game.trace(end)
     :plug(panel, word) => game.plug(panel, word)
   }
 
-  (game.trace_count, game.lit) != before
+  game
 }
 
-pub fn would_count(take game: Game, move: Move) -> Bool { make(edit game, move) }
+// Returns false if the move makes no difference.
+pub fn would_count(game: Game, move: Move) -> Bool {
+  next = after(game, move)
+  next.trace_count != game.trace_count or next.lit != game.lit
+}
 
-// `game` is the job's game before any move.
-pub fn Logbook.replay(self, job: Job, take game: Game) -> Game {
-  for move in @moves.get(job.id()) else [] { _ = make(edit game, move) }
+pub fn Logbook.game(self, job: Job) -> Game {
+  var game = unplayed(job)
+  for move in @moves.get(job.id()) else [] { game = after(game, move) }
   game
 }
 
 // Another tab may have made the same move, so this looks again at whether it counts.
-pub fn Logbook.record(edit self, job: Job, unplayed: Game, move: Move) {
-  if would_count(@replay(job, unplayed), move) { @moves.get_or_insert(job.id(), []).push(move) }
+pub fn Logbook.record(edit self, job: Job, move: Move) {
+  if would_count(@game(job), move) { @moves.get_or_insert(job.id(), []).push(move) }
 }
 
-// Only moves that count are recorded, so this needn't solve the job.
+// A saved move may no longer count, so this plays the moves rather than count them.
 pub fn Logbook.progress(self, job: Job) -> Progress {
-  moves = @moves.get(job.id()) else return :untouched
-  trace_count = moves.count(move => move is :trace(_))
-  if moves.size - trace_count == panel_count { :done(trace_count) } else { :begun }
+  if not @moves.has(job.id()) { return :untouched }
+  game = @game(job)
+  if game.is_won() { :done(game.trace_count) } else { :begun }
 }
 
 // The first job after this one that isn't done, going round all the rooms.
@@ -56,9 +64,11 @@ pub fn Logbook.next_job(self, current: Job) -> Job? {
 }
 
 pub fn Logbook.tally(self, room: Room) -> Tally {
-  var tally = Tally {}
+  var tally = Tally { jobs: [], done: 0, earned: 0 }
   for job in jobs_in(room) {
-    :done(trace_count) = @progress(job) else continue
+    progress = @progress(job)
+    tally.jobs.push(progress)
+    :done(trace_count) = progress else continue
     tally.done += 1
     tally.earned += pay.earnings(room, trace_count)
   }

@@ -1,40 +1,51 @@
-import ./helpers { sample_game }
+import ./solver
+import ./words
 
-const job = Job { room: :office, number: 7 }
+// This is BUD BAY FRY LAD. Its answers include DAY FLY RUB BAD, and DAY FLY RUB DAB.
+const job = Job { room: :closet, number: 1 }
 
 test "only moves that count are recorded, and a job is done at its fourth word" {
-  unplayed = sample_game()
   var book = Logbook {}
-  book.record(job, unplayed, :plug(0, "SILO"))
+  book.record(job, :plug(0, "LAB"))
   expect book.progress(job) == :untouched
 
   for _ in 0..2 {
-    book.record(job, unplayed, :plug(0, "MILK"))
-    book.record(job, unplayed, :trace(:left(0)))
-    book.record(job, unplayed, :plug(1, "COVE"))
-    book.record(job, unplayed, :plug(2, "ECHO"))
+    book.record(job, :plug(0, "DAY"))
+    book.record(job, :trace(:left(7)))
+    book.record(job, :plug(1, "FLY"))
+    book.record(job, :plug(2, "RUB"))
   }
 
-  expect book.progress(job) == :begun
-  game = book.replay(job, unplayed)
-  expect game.lit == ["MILK", "COVE", "ECHO", none] and game.trace_count == 1
+  expect book.progress(job) == :begun and book.moves["closet-1"].size == 4
+  game = book.game(job)
+  expect game.lit == ["DAY", "FLY", "RUB", none] and game.trace_count == 1
 
-  for word in ["LAST", "SALT"] { book.record(job, unplayed, :plug(3, word)) }
-  expect book.progress(job) == :done(1)
-  expect book.progress(Job { room: :office, number: 8 }) == :untouched
+  for word in ["DAB", "BAD"] { book.record(job, :plug(3, word)) }
+  expect book.progress(job) == :done(1) and book.game(job).lit[3] == "DAB"
+  expect book.progress(Job { room: :closet, number: 2 }) == :untouched
+}
+
+fn win(edit book: Logbook, won: Job) {
+  answer = solver.solve(won.tangle(), words.built_in)[0]
+  for to in 0..4 { book.record(won, :plug(to, answer[to].word)) }
 }
 
 test "the next job skips those that are done, and goes on into the next room" {
-  finished: List<Move> = [:plug(0, "A"), :plug(1, "B"), :plug(2, "C"), :plug(3, "D")]
+  set_time_limit(2m)
+
   var book = Logbook {}
-  book.moves["office-8"] = finished
-  expect book.next_job(job)?.id() == "office-9"
+  win(edit book, Job { room: :office, number: 8 })
+
+  // Four saved words don't make a job done, unless they light its panels.
+  book.moves["office-9"] = [:plug(0, "A"), :plug(1, "B"), :plug(2, "C"), :plug(3, "D")]
+  expect book.next_job(Job { room: :office, number: 7 })?.id() == "office-9"
   expect book.next_job(Job { room: :office, number: 40 })?.id() == "exchange-1"
   expect book.next_job(Job { room: :exchange, number: 40 })?.id() == "closet-1"
 
   for room in Room.all {
-    for other in jobs_in(room) { book.moves[other.id()] = finished }
+    for other in jobs_in(room) { win(edit book, other) }
   }
 
   expect book.next_job(job) is none
+  expect Room.all.map(room => book.tally(room).earned) == [4800, 6400, 8000]
 }

@@ -2,7 +2,7 @@
 import router
 import storage
 import ./advice
-import ./game { End, Game, Link, Socket }
+import ./game { End, Link, Socket }
 import ./jobs { Job }
 import ./logbook { Logbook, Move }
 import ./pencil { Mark, Pencil }
@@ -13,8 +13,7 @@ pub live book = @saved.value
 
 pub var job = first_job()
 pub live tangle = @job.tangle()
-live unplayed = Game.start(@tangle) else panic("every job has an answer")
-pub live game = @book.replay(@job, @unplayed)
+pub live game = @book.game(@job)
 
 pub var pencil = Pencil.for_game(@game)
 
@@ -30,7 +29,7 @@ pub live likely_links = advice.likely_links(@game, @pencil) else []
 
 // Once the job is done, these are the words that its other answers would have used.
 pub live other_words = if @game.is_won() {
-  @unplayed.possible_words().filter(word => not @game.lit.has(word))
+  logbook.unplayed(@job).possible_words().filter(word => not @game.lit.has(word))
 } else {
   []
 }
@@ -132,9 +131,9 @@ fn light_finished_panels() {
 
 fn play(move: Move) {
   if not logbook.would_count(@game, move) { return }
-  (open_job, start) = (@job, @unplayed)
+  open_job = @job
   @saved.change(book => {
-    book.record(open_job, start, move)
+    book.record(open_job, move)
     book.last_job = open_job.id()
   })
 }
