@@ -45,6 +45,16 @@ pub type Game {
       @possible.has(wiring)
     }
   }
+  claim every pub method { @follows(old self) }
+
+// Whether this game takes back nothing that the earlier one showed, and refunds no trace.
+pub spec fn Game.follows(self, earlier: Game) -> Bool {
+  @tangle == earlier.tangle
+    and @shown.size >= earlier.shown.size
+    and @shown[..earlier.shown.size] == earlier.shown
+    and (every to: Panel { earlier.lit[to] is none or @lit[to] == earlier.lit[to] })
+    and @trace_count >= earlier.trace_count
+}
 
 spec fn agrees(wiring: Wiring, shown: [Link], lit: [Text?; panel_count]) -> Bool {
   (every link in shown { has_link(wiring, link) })
@@ -58,6 +68,11 @@ fn has_link(wiring: Wiring, link: Link) -> Bool {
 
 fn have_same_words(a: Wiring, b: Wiring) -> Bool {
   a.size == b.size and every to in 0..a.size { a[to].word == b[to].word }
+}
+
+// Whether this is an answer of built-in words that agrees with all that's been shown.
+pub spec fn Game.allows(self, answer: Wiring) -> Bool {
+  is_answer(@tangle, words.built_in, answer) and agrees(answer, @shown, @lit)
 }
 
 // Whether these words, wired in some way, are an answer that agrees with all that's been shown.
@@ -227,7 +242,7 @@ fn spoils_no_answer(possible: [Wiring], link: Link) -> Bool {
 
 // Any answer that agrees with what's been shown is open, which is all that `plug` asks of it.
 pub proof fn every_answer_is_open(game: Game, answer: Wiring) {
-  require is_answer(game.tangle, words.built_in, answer) and agrees(answer, game.shown, game.lit)
+  require game.allows(answer)
   claim game.is_open_to(answer)
 }
 

@@ -4,19 +4,34 @@ import json { Json }
 import ./game { End, Game }
 import ./jobs { Job, Room, jobs_in }
 import ./pay
-import ./tangle { Panel }
+import ./tangle { Panel, Wiring, panel_count }
 
 pub type Move = trace(end: End) | plug(panel: Panel, word: Text)
 Move is Json
 
 // Both fields know a job by its id.
-pub data Logbook { moves: Map<Text, List<Move>> = Map(), last_job: Text = "" }
-Logbook is Json
+pub type Logbook { moves: Map<Text, List<Move>> = Map(), pub readonly last_job: Text = "" }
+  // A move is never changed or removed once it's been recorded.
+  claim every method { @extends(old self) }
+
+pub Logbook is Json
 
 pub type Progress = untouched | begun | done(trace_count: Int)
 
 // A room on the job board. `jobs` has the progress of each of its jobs, in order.
 pub data Tally { jobs: List<Progress>, done: Int, earned: Int }
+
+pub fn Logbook.new() -> Logbook { Logbook {} }
+
+fn Logbook.moves_of(self, job: Job) -> [Move] { @moves.get(job.id()) else [] }
+
+// Whether each job's moves begin with all those that it had in the earlier book.
+pub spec fn Logbook.extends(self, earlier: Logbook) -> Bool {
+  every job: Job {
+    earlier.moves_of(job).size <= @moves_of(job).size
+      and @moves_of(job)[..earlier.moves_of(job).size] == earlier.moves_of(job)
+  }
+}
 
 // The job's game before any move.
 pub fn unplayed(job: Job) -> Game {
@@ -24,6 +39,8 @@ pub fn unplayed(job: Job) -> Game {
 }
 
 fn after(take game: Game, move: Move) -> Game {
+  claim result.follows(old game)
+
   match move {
     :trace(end) => game.trace(end)
     :plug(panel, word) => game.plug(panel, word)
@@ -34,19 +51,52 @@ fn after(take game: Game, move: Move) -> Game {
 
 // Returns false if the move makes no difference.
 pub fn would_count(game: Game, move: Move) -> Bool {
+  claim result == (after(game, move) != game)
+
   next = after(game, move)
   next.trace_count != game.trace_count or next.lit != game.lit
 }
 
+// The job's game after these moves. To a proof, it's none if a call on the way doesn't return.
+spec fn played(job: Job, moves: [Move]) -> Game? {
+  last = moves.last() else return known_start(job)
+  known_after(try played(job, moves[..moves.size - 1]), last)
+}
+
+fn known_start(job: Job) -> Game? { unplayed(job) }
+fn known_after(game: Game, move: Move) -> Game? { after(game, move) }
+
 pub fn Logbook.game(self, job: Job) -> Game {
+  claim played(job, @moves_of(job)) == result
+  claim result.tangle == job.tangle()
+
   var game = unplayed(job)
-  for move in @moves.get(job.id()) else [] { game = after(game, move) }
+  for at, move in @moves_of(job) {
+    invariant played(job, @moves_of(job)[..at]) == game and game.tangle == job.tangle()
+
+    game = after(game, move)
+  }
+
   game
 }
 
 // Another tab may have made the same move, so this looks again at whether it counts.
 pub fn Logbook.record(edit self, job: Job, move: Move) {
+  // The game that's read back is the one that was there, with this move made and no other.
+  claim played(job, old @moves_of(job)) is some(before)
+    and played(job, @moves_of(job)) == known_after(before, move)
+  claim every other: Job {
+    other == job or @moves_of(other) == (old self).moves_of(other)
+  }
+
+  @last_job = job.id()
   if would_count(@game(job), move) { @moves.get_or_insert(job.id(), []).push(move) }
+}
+
+pub fn Logbook.note_opened(edit self, job: Job) {
+  claim identical(@moves, old @moves)
+
+  @last_job = job.id()
 }
 
 // A saved move may no longer count, so this plays the moves rather than count them.
@@ -74,4 +124,66 @@ pub fn Logbook.tally(self, room: Room) -> Tally {
   }
 
   tally
+}
+
+// However many moves have been added since, to this job or others, a job still shows each cable and
+// lit word that it did, and no trace has been refunded.
+pub proof fn nothing_is_taken_back(earlier: Logbook, later: Logbook, job: Job) {
+  require later.extends(earlier)
+  claim if earlier.game(job) returns before {
+    if later.game(job) returns now { now.follows(before) }
+  }
+
+  more_moves_follow(job, later.moves_of(job), earlier.moves_of(job).size)
+}
+
+proof fn more_moves_follow(job: Job, moves: [Move], count: Int) {
+  require 0 <= count <= moves.size
+  claim if played(job, moves) is some(now) {
+    played(job, moves[..count]) is some(before) and now.follows(before)
+  }
+
+  if count < moves.size { more_moves_follow(job, moves[..moves.size - 1], count) }
+}
+
+// Whatever has been saved, any answer that agrees with what the job shows wins it, once each of its
+// words has been entered. They may come in any order, and more than once.
+pub proof fn any_answer_wins(
+  earlier: Logbook,
+  later: Logbook,
+  job: Job,
+  answer: Wiring,
+  more: [Move],
+) {
+  require answer.size == panel_count and later.moves_of(job) == earlier.moves_of(job) + more
+  require are_words_of(answer, more)
+  require every to: Panel { more.has(:plug(to, answer[to].word)) }
+  claim if earlier.game(job) returns before {
+    if later.game(job) returns now {
+      if before.allows(answer) {
+        now.is_won() and every to: Panel { now.lit[to] == answer[to].word }
+      }
+    }
+  }
+
+  words_light(job, earlier.moves_of(job), answer, more)
+}
+
+spec fn are_words_of(answer: Wiring, moves: [Move]) -> Bool {
+  every move in moves { move is :plug(to, word) and answer.get(to)?.word == word }
+}
+
+proof fn words_light(job: Job, moves: [Move], answer: Wiring, more: [Move]) {
+  require are_words_of(answer, more)
+  claim if played(job, moves) is some(before)
+      and played(job, moves + more) is some(now)
+      and before.allows(answer) {
+    now.is_open_to(answer)
+      and every move in more { move is :plug(to, word) and now.lit[to] == word }
+  }
+
+  if more.size > 0 {
+    words_light(job, moves, answer, more[..more.size - 1])
+    prove (moves + more)[..moves.size + more.size - 1] == moves + more[..more.size - 1]
+  }
 }

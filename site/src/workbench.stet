@@ -8,7 +8,7 @@ import ./logbook { Logbook, Move }
 import ./pencil { Mark, Pencil }
 import ./tangle { panel_count }
 
-live saved = storage.slot("logbook", Logbook {}, on.outside_change: catch_up())
+live saved = storage.slot("logbook", Logbook(), on.outside_change: catch_up())
 pub live book = @saved.value
 
 pub var job = first_job()
@@ -43,9 +43,8 @@ pub fn open(next: Job) {
   @job = next
   @pencil = Pencil.for_game(@game)
   put_down_probe()
-  id = next.id()
-  @saved.change(book => book.last_job = copy id)
-  router.replace("?job={id}")
+  @saved.change(book => book.note_opened(next))
+  router.replace("?job={next.id()}")
 }
 
 pub fn select(socket: Socket) {
@@ -132,8 +131,5 @@ fn light_finished_panels() {
 fn play(move: Move) {
   if not logbook.would_count(@game, move) { return }
   open_job = @job
-  @saved.change(book => {
-    book.record(open_job, move)
-    book.last_job = open_job.id()
-  })
+  @saved.change(book => book.record(open_job, move))
 }
