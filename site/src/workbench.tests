@@ -23,6 +23,22 @@ test "a game that an earlier release saved shows the same words and cables" {
   expect read_meter(tab) == ["2", "$100"]
 }
 
+// A trace and the word that it completes are saved one after the other, so one can be lost.
+test "a panel whose cables are all traced lights when its job opens" {
+  traces = [0, 1, 2, 3].map(place => `{"trace":{"right":{"panel":0,"place":` + "{place}}}}")
+  tab = open_tab("/?job=office-2")
+  tab.store(:local, "logbook", `{"moves":{"office-1":[` + traces.join(",") + "]}}")
+  if each(true, false) {
+    tab.visit("/?job=office-1")
+  } else {
+    tab.click("Office 2")
+    tab.click("Office 1, begun")
+  }
+
+  expect advice_line(tab) == "Panel 2 needs 2 letters from WELD and 2 from WEEP."
+  expect tab.count(css("#panel-1.lit")) == 1 and read_meter(tab) == ["4", "$120"]
+}
+
 test "the page opens at the job in its link, or else the last one played, or else the first" {
   tab = open_tab(each("/", "/?job=attic-99"))
   expect tab.texts(css(".letter")).join("") == "BUDBAYFRYLAD"
