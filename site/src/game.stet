@@ -170,8 +170,17 @@ fn Game.show(edit self, link: Link) {
   @shown.push(link)
 }
 
-// Lights the panel, if some answer that's still possible has this word there.
+// Whether the panel is dark, and some answer that's still possible has this word there.
+pub fn Game.accepts(self, to: Panel, word: Str) -> Bool {
+  claim result
+    == (@lit[to] is none and any answer: Wiring { @allows(answer) and answer[to].word == word })
+
+  @lit[to] is none and @possible.any(wiring => wiring[to].word == word)
+}
+
 pub fn Game.plug(edit self, to: Panel, word: Str) {
+  claim if (old self).accepts(to, word) { @lit[to] == word } else { identical(self, old self) }
+
   // Each word of an open answer lights its panel, and combing leaves that answer open.
   // So its four words win, in whatever order they come.
   claim every answer: Wiring {
@@ -185,7 +194,7 @@ pub fn Game.plug(edit self, to: Panel, word: Str) {
   claim @shown.size >= old @shown.size and @shown[..old @shown.size] == old @shown
   claim @tangle == old @tangle and @trace_count == old @trace_count
 
-  if @lit[to] is not none or not @possible.any(wiring => wiring[to].word == word) { return }
+  if not @accepts(to, word) { return }
   @possible.retain(wiring => wiring[to].word == word)
   @lit[to] = word
   @comb_lit_panels()

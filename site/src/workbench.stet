@@ -34,6 +34,14 @@ pub live other_words = if @game.is_won() {
   []
 }
 
+// A right word is never left dark, whichever key, click, reload or other tab put it there.
+tested claim every panel in 0..panel_count {
+  @pencil.word(@game, panel) is not some(word) or not @game.accepts(panel, word)
+}
+
+// The saved traces may spell a word whose own move was never saved.
+task catch_up_at_start { catch_up() }
+
 fn first_job() -> Job {
   linked = Job.from_id(router.query("job") else "")
   linked else Job.from_id(@book.last_job) else Job { room: :closet, number: 1 }
@@ -45,6 +53,7 @@ pub fn open(next: Job) {
   put_down_probe()
   @saved.change(book => book.note_opened(next))
   router.replace("?job={next.id()}")
+  catch_up()
 }
 
 pub fn select(socket: Socket) {
