@@ -1,6 +1,7 @@
 // The letters that the player has pencilled in on the right, and the cursor. None of this is
 // binding. A word only counts once the game has lit its panel.
 import ./game { Game, Socket }
+import ./logbook { Move }
 import ./tangle { Panel, panel_count }
 
 // `tapped` is the cable whose letter was tapped, if the letter wasn't typed.
@@ -114,12 +115,46 @@ pub fn Pencil.word(self, game: Game, panel: Panel) -> Text? {
     @char_at(game, Socket { panel, place }) is not none
   }
 
-  var word = ""
-  for place in 0..game.tangle.socket_count(panel) {
-    word.push_char(Char(try @char_at(game, Socket { panel, place })))
+  claim every word: Text {
+    if @spells(game, panel, word) { result == word }
   }
 
-  word
+  var chars = List<u8>()
+  for place in 0..game.tangle.socket_count(panel) {
+    invariant chars.size == place
+      and every at in 0..place { @char_at(game, Socket { panel, place: at }) == chars[at] }
+
+    chars.push(try @char_at(game, Socket { panel, place }))
+  }
+
+  prove every word: Text {
+    if @spells(game, panel, word) { word.bytes == chars }
+  }
+
+  chars.utf8_lossy()
+}
+
+// Whether the panel's sockets show just this word.
+pub spec fn Pencil.spells(self, game: Game, panel: Panel, word: Str) -> Bool {
+  word.size == game.tangle.socket_count(panel)
+    and every place in 0..word.size { @char_at(game, Socket { panel, place }) == word[place] }
+}
+
+// A move to try the word in each panel that's full. None of them is a trace, so guessing is free.
+pub fn Pencil.guesses(self, game: Game) -> List<Move> {
+  claim every move in result { move is :plug(panel, word) and @word(game, panel) == word }
+  claim every panel: Panel {
+    every word: Text {
+      if @spells(game, panel, word) { result.has(:plug(panel, word)) }
+    }
+  }
+
+  var moves = List<Move>()
+  for panel in 0..panel_count {
+    if @word(game, panel) is some(word) { moves.push(:plug(panel, word)) }
+  }
+
+  moves
 }
 
 // Some people type a traced letter along with the rest, and some skip it, so both work.

@@ -51,7 +51,7 @@ pub fn open(next: Job) {
   @job = next
   @pencil = Pencil.for_game(@game)
   put_down_probe()
-  @saved.change(book => book.note_opened(next))
+  save_opened(next)
   router.replace("?job={next.id()}")
   catch_up()
 }
@@ -63,6 +63,14 @@ pub fn select(socket: Socket) {
 }
 
 pub fn write(mark: Mark) {
+  // The letter is written, and the panels are then judged as it left them.
+  claim old @game.is_won()
+    or any Pencil.write(written, _, entered) returned _ {
+      entered == mark and Pencil.guesses(written, _) called
+    }
+
+  claim old @game.is_won() or light_finished_panels called
+
   if @game.is_won() { return }
   put_down_probe()
   @pencil.write(@game, mark)
@@ -72,6 +80,13 @@ pub fn write(mark: Mark) {
 
 // A letter on the left can be tapped instead of typed, unless it's known to go to another panel.
 pub fn press_letter(cable: Int) {
+  claim not old @is_probing or trace_cable(:left(cable)) called
+  claim old @is_probing
+    or old @game.link_at(:left(cable)) is not none
+    or any write(mark) returned _ {
+      mark.tapped == cable and (old @tangle).carries(cable, mark.char)
+    }
+
   if @is_probing { return trace_cable(:left(cable)) }
   char = @tangle.letters[cable].char
   if @game.link_at(:left(cable)) is some(link) and link.socket.panel != @pencil.panel {
@@ -83,6 +98,8 @@ pub fn press_letter(cable: Int) {
 }
 
 pub fn press_socket(socket: Socket) {
+  claim not old @is_probing or trace_cable(:right(socket)) called
+
   @pencil.interrupt()
   if @is_probing { trace_cable(:right(socket)) } else { select(socket) }
 }
@@ -117,6 +134,10 @@ fn put_down_probe() {
 }
 
 fn trace_cable(end: End) {
+  proved require @is_probing
+  claim old @game.link_at(end) is not none
+    or (play(:trace(end)) called and light_finished_panels called)
+
   if @game.link_at(end) is not none { return }
   play(:trace(end))
   @is_probing = false
@@ -126,19 +147,27 @@ fn trace_cable(end: End) {
 
 // A trace, or a move in another tab, may have completed a word or lit the chosen panel.
 fn catch_up() {
+  claim light_finished_panels called
+
   light_finished_panels()
   @pencil.leave_lit_panel(@game, was_typing: false)
   if @game.is_won() { put_down_probe() }
 }
 
 fn light_finished_panels() {
-  for panel in 0..panel_count {
-    if @pencil.word(@game, panel) is some(word) { play(:plug(panel, word)) }
-  }
+  claim every move in (old @pencil).guesses(old @game) { play(move) called }
+
+  for move in @pencil.guesses(@game) { play(move) }
 }
 
 fn play(move: Move) {
-  if not logbook.would_count(@game, move) { return }
-  open_job = @job
-  @saved.change(book => book.record(open_job, move))
+  // Nothing is charged for unless the probe is in the player's hand.
+  proved require move is :plug(_, _) or @is_probing
+  claim not logbook.would_count(old @game, move) or Logbook.record(_, old @job, move) called
+
+  if logbook.would_count(@game, move) { save_move(@job, move) }
 }
+
+// These two are all that can save, and each does it by one of the logbook's methods.
+fn save_move(played: Job, move: Move) { @saved.change(book => book.record(played, move)) }
+fn save_opened(opened: Job) { @saved.change(book => book.note_opened(opened)) }
