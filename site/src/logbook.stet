@@ -2,7 +2,7 @@
 // nothing that's saved can put it in a state that breaks its rules.
 import json { Json }
 import ./game { End, Game }
-import ./jobs { Job, Room, jobs_in }
+import ./jobs { Job, JobNumber, Room, jobs_in, jobs_per_room }
 import ./pay
 import ./tangle { Panel, Wiring, panel_count }
 
@@ -101,19 +101,36 @@ pub fn Logbook.note_opened(edit self, job: Job) {
 
 // A saved move may no longer count, so this plays the moves rather than count them.
 pub fn Logbook.progress(self, job: Job) -> Progress {
-  if not @moves.has(job.id()) { return :untouched }
+  // The board says that a job is done just when the job does, and with the same count of traces.
+  claim if @game(job) returns game {
+    if game.is_won() { result == :done(game.trace_count) } else { result is not :done(_) }
+  }
+
+  claim (result == :untouched) == @moves_of(job).is_empty()
+
+  if @moves_of(job).is_empty() { return :untouched }
   game = @game(job)
   if game.is_won() { :done(game.trace_count) } else { :begun }
 }
 
 // The first job after this one that isn't done, going round all the rooms.
 pub fn Logbook.next_job(self, current: Job) -> Job? {
+  claim if result is some(next) { @progress(next) is not :done(_) }
+
   all = Room.all.flat_map(room => jobs_in(room))
   at = try all.find(current)
   (all[at + 1..] + all[..at]).first_where(job => @progress(job) is not :done(_))
 }
 
 pub fn Logbook.tally(self, room: Room) -> Tally {
+  claim result.jobs.size == jobs_per_room
+  claim every number: JobNumber { result.jobs[number - 1] == @progress(Job { room, number }) }
+  claim result.done == result.jobs.count(progress => progress is :done(_))
+  claim result.earned == result.jobs.sum(progress => match progress {
+    :done(trace_count) => pay.due(room, trace_count)
+    else => 0
+  })
+
   var tally = Tally { jobs: [], done: 0, earned: 0 }
   for job in jobs_in(room) {
     progress = @progress(job)

@@ -7,7 +7,14 @@ pub const trace_price = 10
 // The fee would pay for tracing every cable, so nobody is ever stuck or in debt.
 pub fn fee(room: Room) -> Int { trace_price * panel_count * room.word_size }
 
-pub fn earnings(room: Room, trace_count: Int) -> Int { fee(room) - trace_price * trace_count }
+// What the player is promised: $10 for each of the job's cables, less $10 for each trace.
+pub spec fn due(room: Room, trace_count: Int) -> Int { 10 * (4 * room.word_size - trace_count) }
+
+pub fn earnings(room: Room, trace_count: Int) -> Int {
+  claim result == due(room, trace_count)
+
+  fee(room) - trace_price * trace_count
+}
 
 expect earnings(:closet, 0) == 120 and earnings(:office, 3) == 130 and earnings(:exchange, 20) == 0
 
