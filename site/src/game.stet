@@ -45,6 +45,8 @@ pub type Game {
       @possible.has(wiring)
     }
   }
+  // No cable is shown twice, or paid for without being shown.
+  claim @shown.all_distinct(link => link.cable) and 0 <= @trace_count <= @shown.size
   claim every pub method { @follows(old self) }
 
 // Whether this game takes back nothing that the earlier one showed, and refunds no trace.
@@ -131,6 +133,8 @@ pub fn Game.trace(edit self, end: End) {
       and @shown[old @shown.size].has_end(end))
   claim if any link in old @shown { link.has_end(end) } { identical(self, old self) }
 
+  claim @trace_count == old @trace_count + if (old self).hides(end) { 1 } else { 0 }
+
   // A trace is never refused.
   claim if is_on_board(@tangle, end) {
     any link in @shown { link.has_end(end) }
@@ -141,6 +145,11 @@ pub fn Game.trace(edit self, end: End) {
   link = find_link(@possible[0], end) else return
   @show(link)
   @trace_count += 1
+}
+
+// Whether a cable ends here, and hasn't been shown.
+pub spec fn Game.hides(self, end: End) -> Bool {
+  is_on_board(@tangle, end) and every link in @shown { not link.has_end(end) }
 }
 
 spec fn is_on_board(tangle: Tangle, end: End) -> Bool {
@@ -162,6 +171,7 @@ fn find_link(wiring: Wiring, end: End) -> Link? {
 
 fn Game.show(edit self, link: Link) {
   proved require any wiring in @possible { has_link(wiring, link) }
+  proved require every known in @shown { known.cable != link.cable }
   claim @shown == old @shown + [link]
   claim @possible == (old @possible).filter(wiring => has_link(wiring, link))
   claim @tangle == old @tangle and @lit == old @lit and @trace_count == old @trace_count
@@ -275,4 +285,15 @@ pub proof fn nothing_shown_conflicts(game: Game, link: Link, other: Link) {
   }
 
   prove has_link(game.possible[0], link) and has_link(game.possible[0], other)
+}
+
+// A game never has more traces than cables.
+pub proof fn traces_are_limited(game: Game) {
+  claim game.trace_count <= game.tangle.letters.size
+
+  prove every link in game.shown {
+    has_link(game.possible[0], link) and 0 <= link.cable < game.tangle.letters.size
+  }
+
+  pigeonhole_in_range(game.shown, link => link.cable, 0, game.tangle.letters.size)
 }

@@ -19,13 +19,21 @@ const office_lines: Str = embed "jobs/office.txt"
 const exchange_lines: Str = embed "jobs/exchange.txt"
 
 pub fn Job.tangle(self) -> Tangle {
+  // The fee relies on this to cover every cable.
+  claim result.letters.size == panel_count * @room.word_size
+
   lines = match @room {
     :closet => closet_lines
     :office => office_lines
     :exchange => exchange_lines
   }
 
-  read_line(lines.lines()[@number - 1])
+  tangle = read_line(lines.lines()[@number - 1])
+  if tangle.letters.size != panel_count * @room.word_size {
+    panic("a job's words are the wrong size")
+  }
+
+  tangle
 }
 
 pub fn Job.title(self) -> Text { "{@room.title} {@number}" }

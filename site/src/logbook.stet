@@ -1,7 +1,7 @@
 // What's saved: the moves that were made on each job. A game is rebuilt by making them again, so
 // nothing that's saved can put it in a state that breaks its rules.
 import json { Json }
-import ./game { End, Game }
+import ./game { End, Game, traces_are_limited }
 import ./jobs { Job, JobNumber, Room, jobs_in, jobs_per_room }
 import ./pay
 import ./tangle { Panel, Wiring, panel_count }
@@ -70,6 +70,9 @@ pub fn Logbook.game(self, job: Job) -> Game {
   claim played(job, @moves_of(job)) == result
   claim result.tangle == job.tangle()
 
+  // Whatever is saved, the pay is never below nothing or above the fee.
+  claim 0 <= pay.due(job.room, result.trace_count) <= pay.due(job.room, 0)
+
   var game = unplayed(job)
   for at, move in @moves_of(job) {
     invariant played(job, @moves_of(job)[..at]) == game and game.tangle == job.tangle()
@@ -77,6 +80,7 @@ pub fn Logbook.game(self, job: Job) -> Game {
     game = after(game, move)
   }
 
+  proof traces_are_limited(game)
   game
 }
 
@@ -107,6 +111,7 @@ pub fn Logbook.progress(self, job: Job) -> Progress {
   }
 
   claim (result == :untouched) == @moves_of(job).is_empty()
+  claim if result is :done(trace_count) { pay.due(job.room, trace_count) >= 0 }
 
   if @moves_of(job).is_empty() { return :untouched }
   game = @game(job)
@@ -130,6 +135,8 @@ pub fn Logbook.tally(self, room: Room) -> Tally {
     :done(trace_count) => pay.due(room, trace_count)
     else => 0
   })
+
+  claim result.earned >= 0
 
   var tally = Tally { jobs: [], done: 0, earned: 0 }
   for job in jobs_in(room) {
@@ -203,4 +210,25 @@ proof fn words_light(job: Job, moves: [Move], answer: Wiring, more: [Move]) {
     words_light(job, moves, answer, more[..more.size - 1])
     prove (moves + more)[..moves.size + more.size - 1] == moves + more[..more.size - 1]
   }
+}
+
+// A job is charged for each saved trace that showed a hidden cable, and for nothing else.
+pub proof fn pay_follows_traces(book: Logbook, job: Job) {
+  claim if book.game(job) returns game { game.trace_count == bought_count(job, book.moves_of(job)) }
+
+  only_hidden_cables_cost(job, book.moves_of(job))
+}
+
+// How many of the moves traced a cable that was hidden until then.
+spec fn bought_count(job: Job, moves: [Move]) -> Int {
+  last = moves.last() else return 0
+  earlier = moves[..moves.size - 1]
+  is_bought = last is :trace(end) and played(job, earlier) is some(game) and game.hides(end)
+  bought_count(job, earlier) + if is_bought { 1 } else { 0 }
+}
+
+proof fn only_hidden_cables_cost(job: Job, moves: [Move]) {
+  claim if played(job, moves) is some(game) { game.trace_count == bought_count(job, moves) }
+
+  if moves.size > 0 { only_hidden_cables_cost(job, moves[..moves.size - 1]) }
 }
