@@ -26,6 +26,16 @@ test "a letter that's known to go elsewhere isn't spare" {
   expect fault_in(game, "I") is none
 }
 
+test "a letter isn't said to be missing if it's spare in a word whose bundle is used up" {
+  var game = sample_game()
+  game.trace(:right(socket(0, 0)))
+  game.trace(:right(socket(0, 1)))
+
+  // The C and the O of LOCK fill its bundle to this panel. Its K is still spare.
+  expect game.shown.map(link => link.cable) == [6, 5]
+  expect fault_in(game, "K") == :overfilled
+}
+
 test "a letter that's in two words comes from the one that was tapped, while that fits" {
   game = sample_game()
   var pencil = Pencil()
