@@ -2,7 +2,7 @@
 import ./game { Game, Link, Socket }
 import ./pencil { Pencil }
 import ./solver
-import ./tangle { Panel, panel_count }
+import ./tangle { Panel, Patch, Tangle, Wiring, fits_panel, panel_count }
 import ./words
 
 pub type Fault =
@@ -13,16 +13,26 @@ pub type Fault =
 
 // One way for the cables to bring the letters that are in the pencil's panel, if there is one.
 pub fn likely_links(game: Game, pencil: Pencil) -> List<Link>? {
-  var sockets = List<Socket>(), chars = List<u8>()
-  for place in 0..game.tangle.socket_count(pencil.panel) {
-    socket = Socket { panel: pencil.panel, place }
-    chars.push(pencil.char_at(game, socket) else continue)
-    sockets.push(socket)
+  claim every patch: Patch {
+    if could_hold(game, pencil, patch) { result is not none }
   }
 
-  choices = solver.routes(game.tangle, pencil.panel, chars)
+  (sockets, chars) = filled_sockets(game, pencil)
+  routes = solver.routes(game.tangle, pencil.panel, chars)
+  prove every patch: Patch {
+    if could_hold(game, pencil, patch) {
+      routes.has(cables_at(patch.cables, sockets))
+        and agrees_with_shown(game, cables_at(patch.cables, sockets), sockets)
+    }
+  } by {
+    part_of_patch(game.tangle, patch.cables, sockets, patch.cables.size)
+    prove solver.is_route(game.tangle, pencil.panel, chars, cables_at(patch.cables, sockets))
+    prove routes.has(cables_at(patch.cables, sockets))
+  }
+
+  choices = routes
+    .filter(route => agrees_with_shown(game, route, sockets))
     .map(route => List.filled_by(route.size, at => Link { cable: route[at], socket: sockets[at] }))
-    .filter(links => links.all(link => could_be(game, link)))
 
   // Where a letter is on the left twice, use the one that was tapped.
   choices.min_by(
@@ -30,8 +40,77 @@ pub fn likely_links(game: Game, pencil: Pencil) -> List<Link>? {
   )
 }
 
-fn could_be(game: Game, link: Link) -> Bool {
-  game.shown.all(known => (known.cable == link.cable) == (known.socket == link.socket))
+fn agrees_with_shown(game: Game, route: [Int], sockets: [Socket]) -> Bool {
+  route.size == sockets.size and every at in 0..route.size {
+    game.shown.all(known => (known.cable == route[at]) == (known.socket == sockets[at]))
+  }
+}
+
+// The sockets of the pencil's panel that hold a letter, and those letters.
+fn filled_sockets(game: Game, pencil: Pencil) -> (List<Socket>, List<u8>) {
+  claim result.0.size == result.1.size
+    and are_in_order(result.0, game.tangle.socket_count(pencil.panel))
+  claim every at, socket in result.0 {
+    socket.panel == pencil.panel and pencil.char_at(game, socket) == result.1[at]
+  }
+
+  var sockets = List<Socket>(), chars = List<u8>()
+  for place in 0..game.tangle.socket_count(pencil.panel) {
+    invariant sockets.size == chars.size and are_in_order(sockets, place)
+    invariant every at, socket in sockets {
+      socket.panel == pencil.panel and pencil.char_at(game, socket) == chars[at]
+    }
+
+    socket = Socket { panel: pencil.panel, place }
+    chars.push(pencil.char_at(game, socket) else continue)
+    sockets.push(socket)
+  }
+
+  (sockets, chars)
+}
+
+spec fn are_in_order(sockets: [Socket], end: Int) -> Bool {
+  every later in 0..sockets.size {
+    0 <= sockets[later].place < end
+      and every earlier in 0..later { sockets[earlier].place < sockets[later].place }
+  }
+}
+
+spec fn cables_at(cables: [Int], sockets: [Socket]) -> [Int] {
+  sockets.map(socket => cables.get(socket.place) else 0)
+}
+
+// Some of a panel's cables take no more from any bundle than all of them do.
+proof fn part_of_patch(tangle: Tangle, cables: [Int], sockets: [Socket], end: Int) {
+  require 0 <= end <= cables.size and are_in_order(sockets, end)
+  claim every from: Panel {
+    tangle.count_from(from, cables_at(cables, sockets)) <= tangle.count_from(from, cables[..end])
+  }
+
+  if end > 0 {
+    prove cables[..end] == cables[..end - 1] + [cables[end - 1]]
+    if sockets.last()?.place == end - 1 {
+      part_of_patch(tangle, cables, sockets[..sockets.size - 1], end - 1)
+      prove cables_at(cables, sockets)
+        == cables_at(cables, sockets[..sockets.size - 1]) + [cables[end - 1]]
+    } else {
+      part_of_patch(tangle, cables, sockets, end - 1)
+    }
+  }
+}
+
+// Whether the patch fills the pencil's panel with just what its bundles hold, goes against no cable
+// that's been shown, and has each letter that's in the panel. Its word needn't be a real one.
+spec fn could_hold(game: Game, pencil: Pencil, patch: Patch) -> Bool {
+  fits_panel(game.tangle, pencil.panel, patch)
+    and patch.word.size == game.tangle.socket_count(pencil.panel)
+    and every place in 0..patch.word.size {
+      socket = Socket { panel: pencil.panel, place }
+      (pencil.char_at(game, socket) is none or pencil.char_at(game, socket) == patch.word[place])
+        and every known in game.shown {
+          (known.cable == patch.cables[place]) == (known.socket == socket)
+        }
+    }
 }
 
 // How many cables of a bundle haven't been traced or combed.
@@ -50,20 +129,48 @@ pub fn might_reach(game: Game, cable: Int, to: Panel) -> Bool {
 
 // Why the pencil's panel is still dark, unless that's only because its word isn't finished.
 pub fn find_fault(game: Game, pencil: Pencil) -> Fault? {
+  claim if result is some(fault) { is_true(fault, game, pencil) }
+
   panel = pencil.panel
   if game.lit[panel] is not none { return none }
   for place in 0..game.tangle.socket_count(panel) {
     char = pencil.mark_at(game, Socket { panel, place })?.char else continue
-    if not any cable in 0..game.tangle.letters.size {
-      game.tangle.carries(cable, char) and might_reach(game, cable, panel)
-    } {
-      return :no_such_letter(char)
-    }
+    if not has_spare(game, panel, char) { return :no_such_letter(char) }
   }
 
   if likely_links(game, pencil) is none { return :overfilled }
   word = try pencil.word(game, panel)
+  if game.accepts(panel, word) { return none }
   if words.built_in.has(word) { :dead_end(word) } else { :unknown_word(word) }
+}
+
+// Whether a word that has a bundle to this panel has this letter, on a cable that's still hidden.
+fn has_spare(game: Game, to: Panel, char: u8) -> Bool {
+  any cable in 0..game.tangle.letters.size {
+    game.tangle.carries(cable, char)
+      and game.tangle.bundles[game.tangle.letters[cable].panel][to] > 0
+      and game.link_at(:left(cable)) is none
+  }
+}
+
+// What `explain` tells the player about each fault.
+spec fn is_true(fault: Fault, game: Game, pencil: Pencil) -> Bool {
+  panel = pencil.panel
+  game.lit[panel] is none and match fault {
+    :no_such_letter(char) => (any place in 0..game.tangle.socket_count(panel) {
+      pencil.mark_at(game, Socket { panel, place })?.char == char
+    })
+      and every cable, letter in game.tangle.letters {
+        letter.char != char
+          or game.tangle.bundles[letter.panel][panel] == 0
+          or any link in game.shown { link.cable == cable }
+      }
+    :overfilled => every patch: Patch { not could_hold(game, pencil, patch) }
+    :unknown_word(word) => pencil.word(game, panel) == word and not words.built_in.has(word)
+    :dead_end(word) => pencil.word(game, panel) == word
+      and words.built_in.has(word)
+      and every answer: Wiring { not game.allows(answer) or answer[panel].word != word }
+  }
 }
 
 pub fn explain(fault: Fault, game: Game, panel: Panel) -> Text {

@@ -117,7 +117,7 @@ fn fills_bundles(tangle: Tangle, to: Panel, cables: [Int]) -> Bool {
   every from in 0..panel_count { tangle.count_from(from, cables) == tangle.bundles[from][to] }
 }
 
-spec fn is_route(tangle: Tangle, to: Panel, chars: [u8], cables: [Int]) -> Bool {
+pub spec fn is_route(tangle: Tangle, to: Panel, chars: [u8], cables: [Int]) -> Bool {
   cables.size == chars.size
     and cables.all_distinct(cable => cable)
     and (every at in 0..cables.size { tangle.carries(cables[at], chars[at]) })
