@@ -1,9 +1,12 @@
-// Checks the pencilled letters against the bundles. It uses only what the player can see.
+// Checks the pencilled letters against the bundles. It gives away nothing that's hidden.
 import ./game { Game, Link, Socket }
+import ./letters_kept { counted_by_panel }
 import ./pencil { Pencil }
 import ./solver
 import ./tangle { Panel, Patch, Tangle, Wiring, fits_panel, panel_count }
 import ./words
+
+part proofs/advice
 
 pub type Fault =
   | no_such_letter(char: u8)
@@ -13,8 +16,16 @@ pub type Fault =
 
 // One way for the cables to bring the letters that are in the pencil's panel, if there is one.
 pub fn likely_links(game: Game, pencil: Pencil) -> List<Link>? {
+  // There's one whenever the panel could be filled around those letters.
   claim every patch: Patch {
     if could_hold(game, pencil, patch) { result is not none }
+  }
+
+  // In a full panel, there's only one if its word fits.
+  claim every word: Text {
+    if result is not none and pencil.spells(game, pencil.panel, word) {
+      fits_bundles(game, pencil, word)
+    }
   }
 
   (sockets, chars) = filled_sockets(game, pencil)
@@ -28,6 +39,16 @@ pub fn likely_links(game: Game, pencil: Pencil) -> List<Link>? {
     part_of_patch(game.tangle, patch.cables, sockets, patch.cables.size)
     prove solver.is_route(game.tangle, pencil.panel, chars, cables_at(patch.cables, sockets))
     prove routes.has(cables_at(patch.cables, sockets))
+  }
+
+  prove every route in routes {
+    every word: Text {
+      if agrees_with_shown(game, route, sockets) and pencil.spells(game, pencil.panel, word) {
+        could_hold(game, pencil, Patch { word, cables: route })
+      }
+    }
+  } by {
+    counted_by_panel(game.tangle, route)
   }
 
   choices = routes
@@ -54,8 +75,17 @@ fn filled_sockets(game: Game, pencil: Pencil) -> (List<Socket>, List<u8>) {
     socket.panel == pencil.panel and pencil.char_at(game, socket) == result.1[at]
   }
 
+  claim if is_filled(game, pencil, game.tangle.socket_count(pencil.panel)) {
+    result.0.size == game.tangle.socket_count(pencil.panel)
+      and every at, socket in result.0 { socket.place == at }
+  }
+
   var sockets = List<Socket>(), chars = List<u8>()
   for place in 0..game.tangle.socket_count(pencil.panel) {
+    invariant if is_filled(game, pencil, place) {
+      sockets.size == place and every at, socket in sockets { socket.place == at }
+    }
+
     invariant sockets.size == chars.size and are_in_order(sockets, place)
     invariant every at, socket in sockets {
       socket.panel == pencil.panel and pencil.char_at(game, socket) == chars[at]
@@ -67,50 +97,6 @@ fn filled_sockets(game: Game, pencil: Pencil) -> (List<Socket>, List<u8>) {
   }
 
   (sockets, chars)
-}
-
-spec fn are_in_order(sockets: [Socket], end: Int) -> Bool {
-  every later in 0..sockets.size {
-    0 <= sockets[later].place < end
-      and every earlier in 0..later { sockets[earlier].place < sockets[later].place }
-  }
-}
-
-spec fn cables_at(cables: [Int], sockets: [Socket]) -> [Int] {
-  sockets.map(socket => cables.get(socket.place) else 0)
-}
-
-// Some of a panel's cables take no more from any bundle than all of them do.
-proof fn part_of_patch(tangle: Tangle, cables: [Int], sockets: [Socket], end: Int) {
-  require 0 <= end <= cables.size and are_in_order(sockets, end)
-  claim every from: Panel {
-    tangle.count_from(from, cables_at(cables, sockets)) <= tangle.count_from(from, cables[..end])
-  }
-
-  if end > 0 {
-    prove cables[..end] == cables[..end - 1] + [cables[end - 1]]
-    if sockets.last()?.place == end - 1 {
-      part_of_patch(tangle, cables, sockets[..sockets.size - 1], end - 1)
-      prove cables_at(cables, sockets)
-        == cables_at(cables, sockets[..sockets.size - 1]) + [cables[end - 1]]
-    } else {
-      part_of_patch(tangle, cables, sockets, end - 1)
-    }
-  }
-}
-
-// Whether the patch fills the pencil's panel with just what its bundles hold, goes against no cable
-// that's been shown, and has each letter that's in the panel. Its word needn't be a real one.
-spec fn could_hold(game: Game, pencil: Pencil, patch: Patch) -> Bool {
-  fits_panel(game.tangle, pencil.panel, patch)
-    and patch.word.size == game.tangle.socket_count(pencil.panel)
-    and every place in 0..patch.word.size {
-      socket = Socket { panel: pencil.panel, place }
-      (pencil.char_at(game, socket) is none or pencil.char_at(game, socket) == patch.word[place])
-        and every known in game.shown {
-          (known.cable == patch.cables[place]) == (known.socket == socket)
-        }
-    }
 }
 
 // How many cables of a bundle haven't been traced or combed.
@@ -131,6 +117,29 @@ pub fn might_reach(game: Game, cable: Int, to: Panel) -> Bool {
 pub fn find_fault(game: Game, pencil: Pencil) -> Fault? {
   claim if result is some(fault) { is_true(fault, game, pencil) }
 
+  // A whole word that won't light always gets a reason, and isn't said to fit unless it does.
+  claim every word: Text {
+    if game.lit[pencil.panel] is none and pencil.spells(game, pencil.panel, word) {
+      (result is not none or game.accepts(pencil.panel, word))
+        and if result is some(:unknown_word(_) | :dead_end(_)) { fits_bundles(game, pencil, word) }
+    }
+  }
+
+  // No fault is ever found with a right word, or with any of its letters in their places.
+  claim every answer: Wiring {
+    if game.allows(answer) and is_pencilled_from(game, pencil, answer[pencil.panel].word) {
+      result is none
+    }
+  }
+
+  prove every answer: Wiring {
+    if game.allows(answer) and is_pencilled_from(game, pencil, answer[pencil.panel].word) {
+      could_hold(game, pencil, answer[pencil.panel])
+    }
+  } by {
+    right_word_is_held(game, pencil, answer)
+  }
+
   panel = pencil.panel
   if game.lit[panel] is not none { return none }
   for place in 0..game.tangle.socket_count(panel) {
@@ -150,26 +159,6 @@ fn has_spare(game: Game, to: Panel, char: u8) -> Bool {
     game.tangle.carries(cable, char)
       and game.tangle.bundles[game.tangle.letters[cable].panel][to] > 0
       and game.link_at(:left(cable)) is none
-  }
-}
-
-// What `explain` tells the player about each fault.
-spec fn is_true(fault: Fault, game: Game, pencil: Pencil) -> Bool {
-  panel = pencil.panel
-  game.lit[panel] is none and match fault {
-    :no_such_letter(char) => (any place in 0..game.tangle.socket_count(panel) {
-      pencil.mark_at(game, Socket { panel, place })?.char == char
-    })
-      and every cable, letter in game.tangle.letters {
-        letter.char != char
-          or game.tangle.bundles[letter.panel][panel] == 0
-          or any link in game.shown { link.cable == cable }
-      }
-    :overfilled => every patch: Patch { not could_hold(game, pencil, patch) }
-    :unknown_word(word) => pencil.word(game, panel) == word and not words.built_in.has(word)
-    :dead_end(word) => pencil.word(game, panel) == word
-      and words.built_in.has(word)
-      and every answer: Wiring { not game.allows(answer) or answer[panel].word != word }
   }
 }
 
@@ -208,4 +197,50 @@ pub fn needs(game: Game, to: Panel) -> Text {
 fn listed(parts: [Text]) -> Text {
   if parts.size < 2 { return parts.join("") }
   "{parts[..parts.size - 1].join(", ")} and {parts[parts.size - 1]}"
+}
+
+// Whether the patch fills the pencil's panel with just what its bundles hold, goes against no cable
+// that's been shown, and has each letter that's in the panel. Its word needn't be a real one.
+spec fn could_hold(game: Game, pencil: Pencil, patch: Patch) -> Bool {
+  fits_panel(game.tangle, pencil.panel, patch)
+    and patch.word.size == game.tangle.socket_count(pencil.panel)
+    and every place in 0..patch.word.size {
+      socket = Socket { panel: pencil.panel, place }
+      (pencil.char_at(game, socket) is none or pencil.char_at(game, socket) == patch.word[place])
+        and every known in game.shown {
+          (known.cable == patch.cables[place]) == (known.socket == socket)
+        }
+    }
+}
+
+spec fn fits_bundles(game: Game, pencil: Pencil, word: Str) -> Bool {
+  any patch: Patch { patch.word == word and could_hold(game, pencil, patch) }
+}
+
+// Whether each letter that's pencilled in the pencil's panel is this word's letter for its socket.
+spec fn is_pencilled_from(game: Game, pencil: Pencil, word: Str) -> Bool {
+  every place in 0..word.size {
+    mark = pencil.mark_at(game, Socket { panel: pencil.panel, place })
+    mark is none or mark?.char == word[place]
+  }
+}
+
+// What `explain` tells the player about each fault.
+spec fn is_true(fault: Fault, game: Game, pencil: Pencil) -> Bool {
+  panel = pencil.panel
+  game.lit[panel] is none and match fault {
+    :no_such_letter(char) => (any place in 0..game.tangle.socket_count(panel) {
+      pencil.mark_at(game, Socket { panel, place })?.char == char
+    })
+      and every cable, letter in game.tangle.letters {
+        letter.char != char
+          or game.tangle.bundles[letter.panel][panel] == 0
+          or any link in game.shown { link.cable == cable }
+      }
+    :overfilled => every patch: Patch { not could_hold(game, pencil, patch) }
+    :unknown_word(word) => pencil.word(game, panel) == word and not words.built_in.has(word)
+    :dead_end(word) => pencil.word(game, panel) == word
+      and words.built_in.has(word)
+      and every answer: Wiring { not game.allows(answer) or answer[panel].word != word }
+  }
 }

@@ -19,6 +19,19 @@ test "each kind of mistake is told apart" {
   expect fault_in(game, "SILO") == :dead_end("SILO")
 }
 
+test "no fault is found with a right word, or with any choice of its letters" {
+  game = sample_game()
+  (word, chosen) = (each("LICK", "MILK", "COIL"), each(0..16))
+  var pencil = Pencil()
+  for place in 0..4 {
+    if (chosen >> place) % 2 == 0 { continue }
+    pencil.move_to(socket(0, place))
+    pencil.write(game, Mark { char: word[place] })
+  }
+
+  expect find_fault(game, pencil) is none
+}
+
 test "a letter that's known to go elsewhere isn't spare" {
   var game = sample_game()
   game.plug(3, "STEM")
