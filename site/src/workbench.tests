@@ -48,6 +48,14 @@ test "the page opens at the job in its link, or else the last one played, or els
   expect read_panel(tab, 1) == "CHEW"
 }
 
+test "a job that was only opened is the one that the page comes back to" {
+  tab = open_office()
+  tab.click("Office 1")
+  tab.click("Office 2")
+  tab.visit("/")
+  expect tab.texts(css(".letter")).join("") == "SOLDBIRDFULLCLIP"
+}
+
 test "two tabs play the same game" {
   (first, second) = (open_office(), open_office())
   type_word(second, "ch")
