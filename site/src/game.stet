@@ -283,17 +283,11 @@ pub proof fn nothing_shown_conflicts(game: Game, link: Link, other: Link) {
   claim if game.lit[link.socket.panel] is some(word) {
     0 <= link.socket.place < word.size and game.tangle.carries(link.cable, word[link.socket.place])
   }
-
-  prove has_link(game.possible[0], link) and has_link(game.possible[0], other)
 }
 
 // A game never has more traces than cables.
 pub proof fn traces_are_limited(game: Game) {
   claim game.trace_count <= game.tangle.letters.size
-
-  prove every link in game.shown {
-    has_link(game.possible[0], link) and 0 <= link.cable < game.tangle.letters.size
-  }
 
   pigeonhole_in_range(game.shown, link => link.cable, 0, game.tangle.letters.size)
 }

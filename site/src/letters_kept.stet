@@ -69,16 +69,7 @@ proof fn each_is_used_once(cables: [Int], count: Int) {
   pigeonhole_in_range(cables, cable => cable, 0, count)
   prove every cable in 0..count {
     cables.count_of(cable) == 1 and range_list(0, count).count_of(cable) == 1
-  } by {
-    counted_once(range_list(0, count), cable)
   }
-}
-
-proof fn counted_once(cables: [Int], cable: Int) {
-  require cables.all_distinct(other => other)
-  claim cables.count_of(cable) == if cables.has(cable) { 1 } else { 0 }
-
-  if cables.size > 0 { counted_once(cables[..cables.size - 1], cable) }
 }
 
 pub proof fn counted_by_panel(tangle: Tangle, cables: [Int]) {

@@ -29,6 +29,8 @@ proof fn part_of_patch(tangle: Tangle, cables: [Int], sockets: [Socket], end: In
     prove cables[..end] == cables[..end - 1] + [cables[end - 1]]
     if sockets.last()?.place == end - 1 {
       part_of_patch(tangle, cables, sockets[..sockets.size - 1], end - 1)
+
+      // The last cable is added to both sides, so the count on the left still can't overtake.
       prove cables_at(cables, sockets)
         == cables_at(cables, sockets[..sockets.size - 1]) + [cables[end - 1]]
     } else {
