@@ -56,7 +56,9 @@ being entered or skipped, so skipping has three limits:
 Most tangles have several answers, so the game doesn't hide just one. It finds them all, and keeps
 those that agree with what you've seen. Whatever it shows next comes from one of those.
 
-These are **proved**, for any tangle and any sequence of moves:
+### Proved of the game
+
+These hold for any tangle and any sequence of moves:
 
 - **The letters on the right are exactly those on the left, counting repeats,** in every answer.
 - **Any answer wins.** If four built-in words fit every bundle, every cable that you've seen and
@@ -78,7 +80,55 @@ These are **proved**, for any tangle and any sequence of moves:
 A lit panel is final. Its combed cables count as traced, free of charge, so a later trace has to
 agree with them.
 
-These are **only tested**:
+### Proved of the reason for a dark panel
+
+- **The reason is true.** A letter that's "not spare" is on no hidden cable of a word that feeds the
+  panel. Letters that "don't fit the bundles" can't be wired in, whatever fills the blanks. A word
+  that "isn't in the list" does fit, and isn't in it. One that "can't fill the other panels" fits,
+  is in the list, and is in that panel in no answer that's left.
+- **No fault is found with a right word,** or with any of its letters in their places.
+- **A whole word that won't light always gets a reason.**
+
+That's proved of which reason is chosen. Its wording is only tested.
+
+### Proved of saved games and pay
+
+These hold for any saved moves, even ones that were edited by hand:
+
+- **A move that's recorded is played back as that move,** and changes no other job.
+- **Nothing is taken back.** Recording never changes or removes a move. However many are added, the
+  job still shows each cable and lit word that it did, and no trace is refunded.
+- **Any answer that agrees with what the saved job shows wins it,** once its four words have been
+  recorded, in any order.
+- **The job board agrees with the job.** It counts a job as done just when that job's moves light
+  all four panels, and with the same number of traces. A room's earnings are the sum of the pay for
+  those jobs. "Next job" never offers one that's done.
+- **The pay is $10 for each of the job's cables, less $10 for each saved trace that showed a hidden
+  one.** Nothing else costs anything, and the pay is never below nothing.
+
+### Proved of the handlers
+
+- **Only two one-line functions can save.** One records a move, and one notes which job is open.
+- **Guessing is free.** A trace is only recorded with the probe in hand, by pressing a cable's end.
+- **Every full panel is tried.** Until the job is won, a letter that's entered goes to the pencil,
+  and each panel that's then full has its word tried. Each move that would count is recorded for
+  the open job.
+
+### Where the proofs stop
+
+- No claim says which handler a key or a click calls, or which figures are drawn. Nor does one say
+  that the game on the page is the logbook's, that those two one-line functions do nothing else, or
+  that the panels are tried after a trace, after a move in another tab, or when a job opens. All
+  of that is tested.
+- The claims about handlers rest on Stet's model of a page, which is experimental.
+- The proofs are about one word list and one set of jobs. Tests guard against a change to those.
+- They trust the browser to keep what's saved. It can lose a move if its storage is full, if it's
+  killed, or if two tabs save within a few milliseconds, and a logbook that can't be read starts
+  afresh. A cable that was traced and lost may come out somewhere else.
+- Two things are **checked at run time,** whenever a job is read: that it has an answer, and that it
+  has as many cables as its fee pays for. The tests try both on all 120 jobs.
+
+### Only tested
 
 - What the proofs call an answer is what the puzzle means by one. It's compared with trying every
   order of the cables, on small tangles.
@@ -89,9 +139,15 @@ These are **only tested**:
   none of it spills into another. That's tried on drawn jobs, traces, guesses and routes back.
 - After a random run of keys, clicks and traces that ends at the start of a word, the page shows
   the word that's entered.
+- In drawn sessions of keys, taps, traces, reloads and two tabs, which may not have heard of each
+  other's moves, nothing that's shown is contradicted, any answer that's left wins, and the meter,
+  the receipt and the job board give the pay for the traces that were made.
+- A right word is never left dark. The page tests check that after each event, as far as their time
+  allows.
+- Each job has the same answers, in the same order, and shows the same cables as when it was
+  released.
 - The rest of the page: where the cursor is, typing on past the end of a panel, skipping traced
-  letters and endings, the advice, the drawing, the pay and the stars, saving, and playing in two
-  tabs.
+  letters and endings, what a panel is said to need, the drawing, the stars, and which job is next.
 
 The list has about 7,600 words, and was written for this game. It leaves out some real ones.
 
@@ -101,6 +157,7 @@ The list has about 7,600 words, and was written for this game. It leaves out som
 |-|-|
 | tangle, solver, game, letters_kept | The puzzle's rules, and their proofs |
 | pencil, advice, pay, logbook | Typing, the reasons for a dark panel, the score, and what's saved |
+| proofs, golden | The advice's lemmas, and what each job has shown to players |
 | words, jobs, dealer | The word lists, the jobs, and the code that dealt them |
 | layout, curves | Where the panels are, and the cables' shapes |
 | workbench, screen, keys | The page's state and its handlers |
@@ -110,9 +167,13 @@ To deal a line for a file in site/src/jobs, run this. If it takes too long, try 
 
     stet eval site/src/dealer.stet --for 5m 'deal(Job { room: :office, number: 12 }, seed: 1)'
 
-A saved game is its moves, which are played again when the job opens. So changing a job, or the
-words that its answers use, changes what those moves showed. The tests check that each job is still
-fair after a change to the words.
+A saved game is its moves, which are played again when the job opens, and for the job board. So
+changing a job, the words that its answers use, or their order would change what those moves showed.
+site/src/golden/jobs.txt pins all that, and a test fails if any of it changes. Most words are in no
+job's answer, and can be added or removed. If one does fail that test, undo it rather than rewrite
+the line, or saved games will change. For a new job, add the line that this prints:
+
+    stet eval site/src/game.tests 'fingerprint(Job { room: :office, number: 12 })'
 
 The page uses Stet's look, icons, dialogs, tabs, toasts and shortcuts. It leaves widgets/tooltips,
 since every control has its words beside it or in the help, and a phone has no hover.
