@@ -1,6 +1,9 @@
 // What a player does between one letter and the next, without meaning to change anything.
+import sim
 import test_tabs { BrowserTab, css, open_tab }
-import ./page_helpers { is_lit, read_panel, type_word }
+import ./jobs { Job }
+import ./keys
+import ./page_helpers { is_lit, read_meter, read_panel, type_word }
 
 with test_tabs
 
@@ -15,4 +18,51 @@ test "after a wrong guess and Enter, Space or a look at another window, a new wo
   each(tab.press("enter"), tab.press("space"), return_to_window(tab))
   type_word(tab, "day")
   expect read_panel(tab, 1) == "DAY" and is_lit(tab, 1) and read_panel(tab, 2) == "..."
+}
+
+type Step = letter | fill_panel | command | trace
+type Steps = List<Step> where it.size <= 6
+
+type Pause = enter | space | other_window
+
+test "wherever the keys have led, a pause leaves the letters and the cursor as they were" (
+  job: Job,
+  steps: Steps,
+  pause: Pause,
+) {
+  set_time_limit(3m)
+
+  tab = open_tab("/?job={job.id()}")
+  for step in steps {
+    match step {
+      :letter => tab.press(sim.one_of(tab.texts(css(".chosen .socket.known")) + ["Q"]))
+      :fill_panel => while tab.count(css(".cursor")) == 1 { tab.press("z") }
+      :command => tab.press(sim.one_of(keys.commands.filter(it => it.id != :probe)).keys)
+      :trace => trace_by_keys(tab)
+    }
+  }
+
+  before = read_board(tab)
+  match pause {
+    :enter => tab.press("enter")
+    :space => tab.press("space")
+    :other_window => return_to_window(tab)
+  }
+
+  expect read_board(tab) == before
+}
+
+// As the help says, Enter picks a cable once the probe is in hand.
+fn trace_by_keys(tab: BrowserTab) {
+  count = read_meter(tab)[0].to_int() else panic("the meter shows no count")
+  for key in ["/", "enter"] { tab.press(key) }
+  expect read_meter(tab)[0] == "{count + 1}"
+}
+
+// The panels' letters, the meter, the chosen panel, and the cursor's socket if there is one.
+fn read_board(tab: BrowserTab) -> List<Text> {
+  cursor = if tab.count(css(".cursor")) == 1 { tab.name_of(css(".cursor")) } else { "no cursor" }
+  List.filled_by(4, index => read_panel(tab, index + 1))
+    + read_meter(tab)
+    + [tab.name_of(css(".chosen")), cursor]
 }
