@@ -90,7 +90,8 @@ view RightPanel(panel: Panel) {
   <Plate
     side={:right}
     panel={panel}
-    id="panel-{panel + 1}"
+    id={panel_id(panel)}
+    tabindex="-1"
     class.lit={@is_lit}
     class.chosen={@is_chosen}
     class.faulty={@is_chosen and workbench.fault is not none}
@@ -138,6 +139,7 @@ view RightLetter(socket: Socket) {
   </button>
 }
 
+pub fn panel_id(panel: Panel) -> HtmlName { "panel-{panel + 1}" }
 pub fn socket_id(socket: Socket) -> HtmlName { "socket-{socket.panel + 1}-{socket.place + 1}" }
 
 // Each left-hand panel has a shape as well as a color, for those who can't tell the colors apart.

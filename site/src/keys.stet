@@ -1,6 +1,7 @@
 // The keyboard. Letters are written into the chosen panel, so no shortcut is a letter.
 import widgets/shortcuts { Command }
-import ./board_view { socket_id }
+import ./board_view { panel_id, socket_id }
+import ./game { Socket }
 import ./pencil { Mark }
 import ./workbench
 
@@ -25,7 +26,17 @@ pub fn press(event: KeyEvent) {
     run(@listener.press(event, commands) else return)
   }
 
-  if workbench.cursor is some(socket) { Window.focus(socket_id(socket)) }
+  focus_cursor()
+}
+
+// Enter, Space and a return to the window all choose the socket that has the focus. So once the
+// cursor has passed the last socket, the panel itself takes the focus.
+fn focus_cursor() {
+  if workbench.cursor is some(socket) {
+    Window.focus(socket_id(socket))
+  } else if not workbench.game.is_won() {
+    Window.focus(panel_id(workbench.pencil.panel))
+  }
 }
 
 fn typed_letter(event: KeyEvent) -> u8? {
@@ -38,10 +49,18 @@ fn run(action: Action) {
   match action {
     :erase => workbench.erase()
     :cancel => workbench.cancel()
-    :probe => workbench.toggle_probe()
+    :probe => toggle_probe()
     :panel_above => workbench.change_panel(-1)
     :panel_below => workbench.change_panel(1)
     :place_before => workbench.change_place(-1)
     :place_after => workbench.change_place(1)
+  }
+}
+
+// Enter needs a socket to pick. Past the end of a word, that's the one where the next word begins.
+fn toggle_probe() {
+  workbench.toggle_probe()
+  if workbench.is_probing and workbench.cursor is none {
+    workbench.select(Socket { panel: workbench.pencil.panel, place: 0 })
   }
 }

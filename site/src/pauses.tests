@@ -66,3 +66,11 @@ fn read_board(tab: BrowserTab) -> List<Text> {
     + read_meter(tab)
     + [tab.name_of(css(".chosen")), cursor]
 }
+
+test "a word can be entered after the probe was picked up and put down at the end of a guess" {
+  tab = open_tab("/?job=closet-1")
+  type_word(tab, "bay/")
+  expect read_panel(tab, 1) == "BAY" and tab.is_focused("Panel 1, letter 1: B")
+  type_word(tab, each("/day", "day"))
+  expect read_panel(tab, 1) == "DAY" and is_lit(tab, 1) and read_meter(tab) == ["0", "$120"]
+}

@@ -112,6 +112,7 @@
 .lamp { width: 0.7em; height: 0.7em; border-radius: 50%; background: #0b0f14; box-shadow: 0 1px #ffffff22 }
 
 .panel.chosen { box-shadow: 0 0 0 2px #cfd9e3, 0 4px 18px #000a }
+.panel:focus-visible { outline: none } /* The chosen panel has a ring of its own. */
 .chosen .name { color: var(--ink) }
 .panel.faulty { box-shadow: 0 0 0 2px var(--alarm), 0 4px 18px #000a; animation: shake 0.3s }
 .faulty .lamp { background: var(--alarm); box-shadow: 0 0 8px var(--alarm) }
