@@ -74,3 +74,14 @@ test "a word can be entered after the probe was picked up and put down at the en
   type_word(tab, each("/day", "day"))
   expect read_panel(tab, 1) == "DAY" and is_lit(tab, 1) and read_meter(tab) == ["0", "$120"]
 }
+
+test "picking the job that's already open keeps its pencilled letters" {
+  tab = open_tab("/?job=office-1")
+  for key in ["c", "h", "down", "d", "e"] { tab.press(key) }
+  tab.click("Office 1")
+  tab.click(css(".job[aria-current=true]"))
+  expect tab.count(css("dialog")) == 0
+  expect read_panel(tab, 1) == "CH.." and read_panel(tab, 2) == "DE.."
+  type_word(tab, "ep")
+  expect is_lit(tab, 2)
+}
