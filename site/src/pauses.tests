@@ -20,10 +20,29 @@ test "after a wrong guess and Enter, Space or a look at another window, a new wo
   expect read_panel(tab, 1) == "DAY" and is_lit(tab, 1) and read_panel(tab, 2) == "..."
 }
 
+test "a word can be entered after the probe was picked up and put down at the end of a guess" {
+  tab = open_tab("/?job=closet-1")
+  type_word(tab, "bay/")
+  expect read_panel(tab, 1) == "BAY" and tab.is_focused("Panel 1, letter 1: B")
+  type_word(tab, each("/day", "day"))
+  expect read_panel(tab, 1) == "DAY" and is_lit(tab, 1) and read_meter(tab) == ["0", "$120"]
+}
+
+test "picking the job that's already open keeps its pencilled letters" {
+  tab = open_tab("/?job=office-1")
+  for key in ["c", "h", "down", "d", "e"] { tab.press(key) }
+  tab.click("Office 1")
+  tab.click(css(".job[aria-current=true]"))
+  expect tab.count(css("dialog")) == 0
+  expect read_panel(tab, 1) == "CH.." and read_panel(tab, 2) == "DE.."
+  type_word(tab, "ep")
+  expect is_lit(tab, 2)
+}
+
 type Step = letter | fill_panel | command | trace
 type Steps = List<Step> where it.size <= 6
 
-type Pause = enter | space | other_window
+type Pause = enter | space | other_window | help | job_board | job_board_and_tile
 
 test "wherever the keys have led, a pause leaves the letters and the cursor as they were" (
   job: Job,
@@ -47,9 +66,21 @@ test "wherever the keys have led, a pause leaves the letters and the cursor as t
     :enter => tab.press("enter")
     :space => tab.press("space")
     :other_window => return_to_window(tab)
+    :help => look_at_dialog(tab, "How to play")
+    :job_board => look_at_dialog(tab, job.title())
+    :job_board_and_tile => {
+      tab.press_in(job.title(), "enter")
+      tab.press_in(css(".job[aria-current=true]"), "enter")
+    }
   }
 
-  expect read_board(tab) == before
+  expect tab.count(css("dialog")) == 0 and read_board(tab) == before
+}
+
+fn look_at_dialog(tab: BrowserTab, button: Str) {
+  tab.press_in(button, "enter")
+  expect tab.count(css("dialog")) == 1
+  if Sim.below(2) == 0 { tab.press("escape") } else { tab.press_in("Close", "enter") }
 }
 
 // As the help says, Enter picks a cable once the probe is in hand.
@@ -65,23 +96,4 @@ fn read_board(tab: BrowserTab) -> List<Text> {
   List.filled_by(4, index => read_panel(tab, index + 1))
     + read_meter(tab)
     + [tab.name_of(css(".chosen")), cursor]
-}
-
-test "a word can be entered after the probe was picked up and put down at the end of a guess" {
-  tab = open_tab("/?job=closet-1")
-  type_word(tab, "bay/")
-  expect read_panel(tab, 1) == "BAY" and tab.is_focused("Panel 1, letter 1: B")
-  type_word(tab, each("/day", "day"))
-  expect read_panel(tab, 1) == "DAY" and is_lit(tab, 1) and read_meter(tab) == ["0", "$120"]
-}
-
-test "picking the job that's already open keeps its pencilled letters" {
-  tab = open_tab("/?job=office-1")
-  for key in ["c", "h", "down", "d", "e"] { tab.press(key) }
-  tab.click("Office 1")
-  tab.click(css(".job[aria-current=true]"))
-  expect tab.count(css("dialog")) == 0
-  expect read_panel(tab, 1) == "CH.." and read_panel(tab, 2) == "DE.."
-  type_word(tab, "ep")
-  expect is_lit(tab, 2)
 }
