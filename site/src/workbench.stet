@@ -48,8 +48,11 @@ fn first_job() -> Job {
 }
 
 pub fn open(next: Job) {
-  @job = next
-  @pencil = Pencil.for_game(@game)
+  if next != @job {
+    @job = next
+    @pencil = Pencil.for_game(@game)
+  }
+
   put_down_probe()
   save_opened(next)
   router.replace("?job={next.id()}")
