@@ -10,8 +10,9 @@ many letters go from each panel to each other panel.
 - When you're stuck, trace one cable from either end. That takes $10 off the job's pay. No traces
   earns three stars, and up to three earns two.
 
-There are 120 jobs, in three rooms with words of three, four and five letters. Progress is saved in
-the browser, and a link such as `?job=office-12` opens a job.
+There are 120 jobs, in three rooms with words of three, four and five letters, and a link such as
+`?job=office-12` opens one. Lit words and traces are saved in the browser. Pencilled letters aren't,
+so they go when you reload or open another job.
 
 It's written in Stet, whose pages are experimental. This one has only been tried in Chromium.
 
@@ -32,6 +33,9 @@ That has two limits:
 - A letter in a later socket replaces just that letter.
 - A panel that's only partly filled keeps its letters, and lights as soon as they make a right word.
 
+Once you've typed a wrong word, your next letter begins a new one. Enter and Space change nothing
+there, and `/` moves the cursor to the first open socket, for Enter to trace.
+
 ## Traced letters
 
 When a click, an arrow key, Backspace, Erase or a trace leaves the cursor on a panel's first open
@@ -39,8 +43,11 @@ socket, you're at the start of the word, as you are after Escape. Picking up or 
 probe there does the same. You may type or tap the traced letters, or skip them. A letter that
 matches the traced letter that's next is taken as that letter, and erases nothing.
 
-**Entering the whole word is the sure way.** The page can't always tell whether a traced letter is
-being entered or skipped, so skipping has three limits:
+Tracing from a socket leaves the cursor just after it, which may be partway through the word. To
+enter the whole word then, click its first socket or press Escape.
+
+**Entering the whole word from its start is the sure way.** The page can't always tell whether a
+traced letter is being entered or skipped, so skipping has three limits:
 
 - A traced letter can't be skipped if the next letter that you enter is the same. With its first E
   traced, EEL has to be entered in full, and so does DEEP, where DEP doesn't work.
@@ -89,7 +96,8 @@ agree with them.
 - **No fault is found with a right word,** or with any of its letters in their places.
 - **A whole word that won't light always gets a reason.**
 
-That's proved of which reason is chosen. Its wording is only tested.
+That's proved of which reason is chosen. Its wording is only tested. The page gives it for the chosen
+panel alone, and not while it's asking for a trace or describing one.
 
 ### Proved of saved games and pay
 
@@ -116,15 +124,16 @@ These hold for any saved moves, even ones that were edited by hand:
 
 ### Where the proofs stop
 
-- No claim says which handler a key or a click calls, or which figures are drawn. Nor does one say
-  that the game on the page is the logbook's, that those two one-line functions do nothing else, or
-  that the panels are tried after a trace, after a move in another tab, or when a job opens. All
-  of that is tested.
+- No claim says which handler a key or a click calls, what moves the cursor, when the probe is picked
+  up or put down, or which figures are drawn. Nor does one say that the game on the page is the
+  logbook's, that those two one-line functions do nothing else, or that the panels are tried after a
+  trace, after a move in another tab, or when a job opens. All of that is tested.
 - The claims about handlers rest on Stet's model of a page, which is experimental.
 - The proofs are about one word list and one set of jobs. Tests guard against a change to those.
 - They trust the browser to keep what's saved. It can lose a move if its storage is full, if it's
-  killed, or if two tabs save within a few milliseconds, and a logbook that can't be read starts
-  afresh. A cable that was traced and lost may come out somewhere else.
+  killed, or if two tabs save within a few milliseconds, and a cable that was traced and lost may
+  come out somewhere else. If any part of the logbook can't be read, every job starts afresh. The
+  page only warns of full storage.
 - Two things are **checked at run time,** whenever a job is read: that it has an answer, and that it
   has as many cables as its fee pays for. The tests try both on all 120 jobs.
 
@@ -132,13 +141,16 @@ These hold for any saved moves, even ones that were edited by hand:
 
 - What the proofs call an answer is what the puzzle means by one. It's compared with trying every
   order of the cables, on small tangles.
-- Every job has an answer in everyday words, and whatever you light, the rest can be finished with
-  everyday words or those with an S added.
+- Every job has an answer in everyday words. If you trace nothing, then whatever you light, the rest
+  can be finished with everyday words or those with an S added. A trace and then a lit word can
+  leave only a rarer one: in Closet 9, tracing panel 4's T and lighting BAY leaves TUN.
 - In every job, a panel's cables are all combed as soon as it lights.
 - A whole word that's entered over a wrong guess is judged as it would be in an empty panel, and
   none of it spills into another. That's tried on drawn jobs, traces, guesses and routes back.
 - After a random run of keys, clicks and traces that ends at the start of a word, the page shows
   the word that's entered.
+- After a random run of keys and traces, the letters and the cursor stay as they are if you press
+  Enter or Space, visit another window, or look at the help or the job board.
 - In drawn sessions of keys, taps, traces, reloads and two tabs, which may not have heard of each
   other's moves, nothing that's shown is contradicted, any answer that's left wins, and the meter,
   the receipt and the job board give the pay for the traces that were made.
@@ -149,7 +161,8 @@ These hold for any saved moves, even ones that were edited by hand:
 - The rest of the page: where the cursor is, typing on past the end of a panel, skipping traced
   letters and endings, what a panel is said to need, the drawing, the stars, and which job is next.
 
-The list has about 7,600 words, and was written for this game. It leaves out some real ones.
+The list has about 7,600 words, and was written for this game. It leaves out some real ones,
+such as ARK, which would be in an answer to Closet 20.
 
 ## The code
 
