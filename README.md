@@ -21,6 +21,20 @@ It's written in Stet, whose pages are experimental. This one has only been tried
     stet prove          # proves the claims
     stet release        # writes the site to site/dist
 
+## Questions for the owner
+
+1. **Should a trace send the cursor to the start of the word?** It's left just after the traced
+   socket, which suits filling in the rest. But in Closet 1, typing BAY, tracing its middle socket
+   and typing DAY lights BAD. It could go to the start when the panel has no guess or a whole one.
+2. **May a trace leave only a rare word?** It can in Closet 1, 3, 5, 9, 10 and 31, Office 4, 7, 18,
+   24, 25 and 32, and Exchange 36. Dealing those again would change saved games, as would adding
+   ARK to the list. Both need saves that record the traced cable itself.
+3. **Should pencilled letters be saved?** A reload or another job drops them.
+4. **Should saves outlast a killed browser, and a damaged logbook be reported?** The first means
+   moving every player's logbook to Stet's `:unsent` storage.
+5. **Should the board keep its own colors in a high-contrast theme?** There, the cursor can't be
+   seen, and a lit panel differs from a dark one only by its combed cables.
+
 ## Changing a guess
 
 A socket is open if its cable hasn't been traced or combed. When every socket of a dark panel holds
