@@ -34,3 +34,16 @@ pub fn trace_end(tab: BrowserTab, target: Str) {
 
 // The number of traces, and the pay.
 pub fn read_meter(tab: BrowserTab) -> List<Text> { tab.texts(css(".meter dd")) }
+
+// The panels' letters, the meter, the chosen panel, and the cursor's socket if there is one.
+pub fn read_board(tab: BrowserTab) -> List<Text> {
+  cursor = if tab.count(css(".cursor")) == 1 { tab.name_of(css(".cursor")) } else { "no cursor" }
+  List.filled_by(4, index => read_panel(tab, index + 1))
+    + read_meter(tab)
+    + [tab.name_of(css(".chosen")), cursor]
+}
+
+// A browser tells the focused element again when its window comes back to the front.
+pub fn return_to_window(tab: BrowserTab) {
+  if tab.count(css(".socket:focus")) == 1 { tab.fire_event(css(".socket:focus"), "focus") }
+}

@@ -3,14 +3,9 @@ import sim
 import test_tabs { BrowserTab, css, open_tab }
 import ./jobs { Job }
 import ./keys
-import ./page_helpers { is_lit, read_meter, read_panel, type_word }
+import ./page_helpers { is_lit, read_board, read_meter, read_panel, return_to_window, type_word }
 
 with test_tabs
-
-// A browser tells the focused element again when its window comes back to the front.
-fn return_to_window(tab: BrowserTab) {
-  if tab.count(css(".socket:focus")) == 1 { tab.fire_event(css(".socket:focus"), "focus") }
-}
 
 test "after a wrong guess and Enter, Space or a look at another window, a new word begins" {
   tab = open_tab("/?job=closet-1")
@@ -88,12 +83,4 @@ fn trace_by_keys(tab: BrowserTab) {
   count = read_meter(tab)[0].to_int() else panic("the meter shows no count")
   for key in ["/", "enter"] { tab.press(key) }
   expect read_meter(tab)[0] == "{count + 1}"
-}
-
-// The panels' letters, the meter, the chosen panel, and the cursor's socket if there is one.
-fn read_board(tab: BrowserTab) -> List<Text> {
-  cursor = if tab.count(css(".cursor")) == 1 { tab.name_of(css(".cursor")) } else { "no cursor" }
-  List.filled_by(4, index => read_panel(tab, index + 1))
-    + read_meter(tab)
-    + [tab.name_of(css(".chosen")), cursor]
 }
