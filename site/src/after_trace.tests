@@ -1,6 +1,12 @@
 // Where a trace leaves the cursor.
+import sim
 import test_tabs { BrowserTab, css, open_tab }
-import ./page_helpers { is_lit, open_office, read_meter, read_panel, trace_end, type_word }
+import ./jobs { Job }
+import ./page_helpers {
+  is_lit, open_office, press_socket, read_board, read_meter, read_panel, return_to_window,
+  trace_end, type_word,
+}
+import ./tangle { Panel }
 
 with test_tabs
 
@@ -42,4 +48,79 @@ test "after a trace in a partly filled panel, the cursor is just after the trace
   expect read_panel(tab, 1) == "CHE." and cursor_id(tab) == "socket-1-4"
   type_word(tab, each("w", "ew"))
   expect read_panel(tab, 1) == "CHEW" and is_lit(tab, 1)
+}
+
+test "a trace from the left doesn't send the cursor anywhere" {
+  tab = open_office()
+  for _ in 0..3 { tab.press("right") }
+  trace_end(tab, each("H of CHEF", "F of CHEF"))
+  expect read_meter(tab) == ["1", "$150"] and cursor_id(tab) == "socket-1-4"
+}
+
+type Filling = empty | full | any_sockets
+type Press = enter | space | click | double_click
+
+test "after any trace in an empty or full panel, the panel holds the word that's entered" (
+  job: Job,
+  panel: Panel,
+  filling: Filling,
+  press: Press,
+) {
+  set_time_limit(3m)
+
+  tab = open_tab("/?job={job.id()}")
+  (number, size) = (panel + 1, job.room.word_size)
+  letters = List.filled_by(size, place => place + 1)
+  traced = sim.one_of(letters)
+  var open = letters.filter(letter => letter != traced)
+  if Sim.below(2) == 0 {
+    trace_by(tab, :enter, number, open.remove(Sim.below(open.size)))
+  }
+
+  // The panel is pencilled with a letter that isn't on the left, so that it stays dark.
+  on_left = tab.texts(css(".letter"))
+  stray = ["Q", "Z", "X", "J"].first_where(letter => not on_left.has(letter))
+    else panic("{job.id()} has every awkward letter")
+  pencilled = match filling {
+    :empty => []
+    :full => open + [traced]
+    :any_sockets => (open + [traced]).filter(_ => Sim.below(2) == 0)
+  }
+
+  for letter in pencilled { tab.press_in(css("#socket-{number}-{letter}"), stray) }
+  trace_by(tab, press, number, traced)
+  shown = read_panel(tab, number)
+  expect open.all(letter => shown[letter - 1] == if pencilled.has(letter) { stray[0] } else { '.' })
+
+  is_at_start = [0, open.size].has(open.count(letter => pencilled.has(letter)))
+  cursor = open.first_where(letter => is_at_start or letter > traced)
+  expect cursor_id(tab) == cursor.map(letter => "socket-{number}-{letter}")
+
+  before = read_board(tab)
+  return_to_window(tab)
+  tab.press(sim.one_of(["enter", "space"]))
+  expect read_board(tab) == before
+  if not is_at_start { return }
+
+  // The word often repeats the traced letter, since that's when a lost place shows.
+  var word = shown.into_bytes()
+  for letter in open {
+    word[letter - 1] = sim.one_of([word[traced - 1], sim.one_of(on_left)[0]])
+  }
+
+  type_word(tab, word.utf8_lossy())
+  for other in 1..=4 {
+    expect read_panel(tab, other)
+      == if other == number { word.utf8_lossy() } else { ".".repeat(size) }
+  }
+}
+
+fn trace_by(tab: BrowserTab, press: Press, panel: Int, letter: Int) {
+  socket = css("#socket-{panel}-{letter}")
+  tab.press("/")
+  match press {
+    :enter | :space => tab.press_in(socket, press.name)
+    :click => tab.click(socket)
+    :double_click => tab.double_click(socket)
+  }
 }
