@@ -57,8 +57,10 @@ socket, you're at the start of the word, as you are after Escape. Picking up or 
 probe there does the same. You may type or tap the traced letters, or skip them. A letter that
 matches the traced letter that's next is taken as that letter, and erases nothing.
 
-Tracing from a socket leaves the cursor just after it, which may be partway through the word. To
-enter the whole word then, click its first socket or press Escape.
+If you trace from a socket and its panel stays dark, you're at the start of the word, so long as the
+sockets that are still open are all blank or all pencilled. The limit is a partly filled panel, where
+the cursor stays just after the traced socket. To enter a whole word there, clear it with Escape
+first. A trace erases nothing, and one from the left doesn't send the cursor anywhere.
 
 **Entering the whole word from its start is the sure way.** The page can't always tell whether a
 traced letter is being entered or skipped, so skipping has three limits:

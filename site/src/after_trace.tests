@@ -3,8 +3,8 @@ import sim
 import test_tabs { BrowserTab, css, open_tab }
 import ./jobs { Job }
 import ./page_helpers {
-  is_lit, open_office, press_socket, read_board, read_meter, read_panel, return_to_window,
-  trace_end, type_word,
+  advice_line, is_lit, open_office, read_board, read_meter, read_panel, return_to_window, trace_end,
+  type_word,
 }
 import ./tangle { Panel }
 
@@ -57,14 +57,27 @@ test "a trace from the left doesn't send the cursor anywhere" {
   expect read_meter(tab) == ["1", "$150"] and cursor_id(tab) == "socket-1-4"
 }
 
+test "a click, a double click or a touch traces as Enter does" {
+  set_time_limit(2m)
+
+  tab = open_office()
+  (typed, cursor) = each(("", "socket-1-1"), ("zzzz", "socket-1-1"), ("z", "socket-1-4"))
+  type_word(tab, "{typed}/")
+  socket = css("#socket-1-3")
+  each(tab.click(socket), tab.double_click(socket), tab.tap(socket))
+  expect cursor_id(tab) == cursor
+  return_to_window(tab)
+  for key in ["enter", "space"] { tab.press(key) }
+  expect cursor_id(tab) == cursor and read_meter(tab) == ["1", "$150"]
+  expect advice_line(tab) == "The E of WEEP is the third letter of panel 1."
+}
+
 type Filling = empty | full | any_sockets
-type Press = enter | space | click | double_click
 
 test "after any trace in an empty or full panel, the panel holds the word that's entered" (
   job: Job,
   panel: Panel,
   filling: Filling,
-  press: Press,
 ) {
   set_time_limit(3m)
 
@@ -73,9 +86,7 @@ test "after any trace in an empty or full panel, the panel holds the word that's
   letters = List.filled_by(size, place => place + 1)
   traced = sim.one_of(letters)
   var open = letters.filter(letter => letter != traced)
-  if Sim.below(2) == 0 {
-    trace_by(tab, :enter, number, open.remove(Sim.below(open.size)))
-  }
+  if Sim.below(2) == 0 { trace_by_key(tab, number, open.remove(Sim.below(open.size))) }
 
   // The panel is pencilled with a letter that isn't on the left, so that it stays dark.
   on_left = tab.texts(css(".letter"))
@@ -88,7 +99,7 @@ test "after any trace in an empty or full panel, the panel holds the word that's
   }
 
   for letter in pencilled { tab.press_in(css("#socket-{number}-{letter}"), stray) }
-  trace_by(tab, press, number, traced)
+  trace_by_key(tab, number, traced)
   shown = read_panel(tab, number)
   expect open.all(letter => shown[letter - 1] == if pencilled.has(letter) { stray[0] } else { '.' })
 
@@ -115,12 +126,7 @@ test "after any trace in an empty or full panel, the panel holds the word that's
   }
 }
 
-fn trace_by(tab: BrowserTab, press: Press, panel: Int, letter: Int) {
-  socket = css("#socket-{panel}-{letter}")
+fn trace_by_key(tab: BrowserTab, panel: Int, letter: Int) {
   tab.press("/")
-  match press {
-    :enter | :space => tab.press_in(socket, press.name)
-    :click => tab.click(socket)
-    :double_click => tab.double_click(socket)
-  }
+  tab.press_in(css("#socket-{panel}-{letter}"), sim.one_of(["enter", "space"]))
 }

@@ -125,6 +125,14 @@ view RightLetter(socket: Socket) {
     link => workbench.tangle.letters[link.cable].panel
   )
 
+  // If a double click traces the socket, its second half mustn't bring the cursor back here.
+  fn is_repeat(click: PointerEvent) -> Bool { click.click_count > 1 and @known is not none }
+
+  fn press() {
+    workbench.press_socket(socket)
+    if workbench.just_traced?.socket == socket { focus_cursor() }
+  }
+
   <button
     class="plain socket from-{@from else -1}"
     id={socket_id(socket)}
@@ -133,14 +141,25 @@ view RightLetter(socket: Socket) {
     style.--place={socket.place}
     aria-label="Panel {socket.panel + 1}, letter {socket.place + 1}: {@shown else "blank"}"
     on.focus={workbench.select(socket)}
-    on.click={workbench.press_socket(socket)}
+    on.mousedown={if is_repeat(event) { event.prevent_default() }}
+    on.click={if not is_repeat(event) { press() }}
   >
     {@shown else ""}
   </button>
 }
 
-pub fn panel_id(panel: Panel) -> HtmlName { "panel-{panel + 1}" }
-pub fn socket_id(socket: Socket) -> HtmlName { "socket-{socket.panel + 1}-{socket.place + 1}" }
+// Enter, Space and a return to the window all choose the socket that has the focus. So once the
+// cursor has passed the last socket, the panel itself takes the focus.
+pub fn focus_cursor() {
+  if workbench.cursor is some(socket) {
+    Window.focus(socket_id(socket))
+  } else if not workbench.game.is_won() {
+    Window.focus(panel_id(workbench.pencil.panel))
+  }
+}
+
+fn panel_id(panel: Panel) -> HtmlName { "panel-{panel + 1}" }
+fn socket_id(socket: Socket) -> HtmlName { "socket-{socket.panel + 1}-{socket.place + 1}" }
 
 // Each left-hand panel has a shape as well as a color, for those who can't tell the colors apart.
 pub view Emblem(from: Panel) {

@@ -1,6 +1,6 @@
 // The keyboard. Letters are written into the chosen panel, so no shortcut is a letter.
 import widgets/shortcuts { Command }
-import ./board_view { panel_id, socket_id }
+import ./board_view { focus_cursor }
 import ./game { Socket }
 import ./pencil { Mark }
 import ./workbench
@@ -27,16 +27,6 @@ pub fn press(event: KeyEvent) {
   }
 
   focus_cursor()
-}
-
-// Enter, Space and a return to the window all choose the socket that has the focus. So once the
-// cursor has passed the last socket, the panel itself takes the focus.
-fn focus_cursor() {
-  if workbench.cursor is some(socket) {
-    Window.focus(socket_id(socket))
-  } else if not workbench.game.is_won() {
-    Window.focus(panel_id(workbench.pencil.panel))
-  }
 }
 
 fn typed_letter(event: KeyEvent) -> u8? {

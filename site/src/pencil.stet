@@ -40,6 +40,18 @@ pub fn Pencil.leave_lit_panel(edit self, game: Game, was_typing: Bool) {
   if was_typing { @overrun = rest }
 }
 
+// After a trace from one of the panel's sockets. If the open ones are all blank or all pencilled,
+// the player isn't partway through a word, so they go to its start.
+pub fn Pencil.follow_trace(edit self, game: Game) {
+  claim identical(@marks, old @marks) and @panel == old @panel
+
+  @interrupt()
+  places = @free_places(game)
+  is_empty = places.all(place => not @marks.has(Socket { panel: @panel, place }))
+  is_full = places.all(place => @marks.has(Socket { panel: @panel, place }))
+  if is_empty or is_full { @place = 0 }
+}
+
 // Takes this letter as the next of the last word's ending, if it is that.
 pub fn Pencil.passes_ending(edit self, char: u8) -> Bool {
   is_ending = @overrun.first() == char
@@ -265,7 +277,7 @@ fn Pencil.free_places(self, game: Game) -> List<Int> {
 }
 
 // What the player can do to the pencil between letters. `stay` is a click that doesn't move it.
-type Route = choose(Socket) | arrow(step: Int) | erase | stay
+type Route = choose(Socket) | arrow(step: Int) | erase | trace | stay
 
 // A player who goes to the first open socket of an empty panel or a whole guess, and enters a word
 // that agrees with its traced letters, is left with just that word, whatever they did before.
@@ -280,6 +292,31 @@ pub proof fn whole_word_is_kept(earlier: Pencil, game: Game, route: Route, word:
   }
 
   prove start.overrun.is_empty() and not start.has_just_passed
+}
+
+// So is one who has just traced a socket there, wherever in the panel that was.
+pub proof fn whole_word_is_kept_after_trace(earlier: Pencil, game: Game, word: [Mark]) {
+  require earlier.is_empty_or_full(game)
+  require word.size == game.tangle.socket_count(earlier.panel)
+  require every place in 0..word.size {
+    traced = game.char_at(Socket { panel: earlier.panel, place })
+    traced is none or traced == word[place].char
+  }
+
+  claim every place in 0..word.size {
+    earlier.after_route(game, :trace).after_word(game, word).char_at(game, Socket { panel: earlier.panel, place })
+      == word[place].char
+  }
+}
+
+// Whether the panel's open sockets are all blank, or all pencilled.
+spec fn Pencil.is_empty_or_full(self, game: Game) -> Bool {
+  any is_pencilled: Bool {
+    every place in 0..game.tangle.socket_count(@panel) {
+      socket = Socket { panel: @panel, place }
+      game.char_at(socket) is not none or @marks.has(socket) == is_pencilled
+    }
+  }
 }
 
 // This is only what the player can see: the cursor, the panel's letters, and their own word.
@@ -301,6 +338,7 @@ fn Pencil.after_route(take self, game: Game, route: Route) -> Pencil {
     :choose(socket) => @move_to(socket)
     :arrow(step) => @change_place(game, step)
     :erase => @erase(game)
+    :trace => @follow_trace(game)
     :stay => @interrupt()
   }
 

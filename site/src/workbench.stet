@@ -104,7 +104,8 @@ pub fn press_socket(socket: Socket) {
   claim not old @is_probing or trace_cable(:right(socket)) called
 
   @pencil.interrupt()
-  if @is_probing { trace_cable(:right(socket)) } else { select(socket) }
+  select(socket)
+  if @is_probing { trace_cable(:right(socket)) }
 }
 
 pub fn toggle_probe() {
@@ -145,6 +146,7 @@ fn trace_cable(end: End) {
   play(:trace(end))
   @is_probing = false
   @just_traced = @game.link_at(end)
+  if end is :right(_) { @pencil.follow_trace(@game) }
   catch_up()
 }
 
