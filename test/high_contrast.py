@@ -2,6 +2,8 @@
 """The board in light and dark high-contrast themes, judged by pictures of it."""
 from support.chromium import open_tab
 
+THEMES = ("light", "dark")
+
 # The rings and glows lie just outside an element's box.
 MARGIN = 3
 
@@ -43,7 +45,24 @@ def states_are_visible(tab, theme):
             yield f"{theme}: {state} changes only {share:.0%} of {selector}"
 
 
+def whole_board_is_kept(tab):
+    """Whatever the ordinary board shows, and however it's drawn, each theme shows too."""
+    scenes = {"typing": "chewde", "fault": "chewpeed", "probe": "ch/", "won": "chewdeepfernwild"}
+    for scene, keys in scenes.items():
+        pictures = {}
+        for theme in (None, *THEMES):
+            tab.start("office-1", theme)
+            tab.type("/")
+            tab.click("#letter-7")
+            tab.type(keys)
+            pictures[theme] = tab.picture(f"contrast-{theme or 'off'}-{scene}")
+        for theme in THEMES:
+            if share := changed_share(pictures[None], pictures[theme], tab.box(".board")):
+                yield f"{theme}, {scene}: {share:.2%} of the board isn't as it ordinarily looks"
+
+
 with open_tab() as tab:
-    faults = [fault for theme in ("light", "dark") for fault in states_are_visible(tab, theme)]
+    faults = [fault for theme in THEMES for fault in states_are_visible(tab, theme)]
+    faults += whole_board_is_kept(tab)
 if faults:
     raise SystemExit("\n".join(faults))

@@ -64,7 +64,8 @@ class Tab:
                 return reply["result"]
 
     def evaluate(self, expression):
-        reply = self.call("Runtime.evaluate", expression=expression, returnByValue=True)
+        reply = self.call("Runtime.evaluate", expression=expression,
+                          returnByValue=True, awaitPromise=True)
         assert "exceptionDetails" not in reply, reply
         return reply["result"].get("value")
 
@@ -102,6 +103,8 @@ class Tab:
 
     def picture(self, name):
         """Saves tmp/screenshots/NAME.png, and returns its rows of red, green and blue bytes."""
+        for _ in range(4):  # Even with reduced motion, the cables take a few frames to be combed.
+            self.evaluate("new Promise(requestAnimationFrame)")
         self.wait_for("document.getAnimations().length === 0")
         png = base64.b64decode(self.call("Page.captureScreenshot")["data"])
         os.makedirs("tmp/screenshots", exist_ok=True)
