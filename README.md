@@ -14,6 +14,8 @@ There are 120 jobs, in three rooms with words of three, four and five letters, a
 `?job=office-12` opens one. Lit words and traces are saved in the browser. Pencilled letters aren't,
 so they go when you reload or open another job.
 
+In a high-contrast theme the board keeps its own colors, and the rest of the page takes the theme's.
+
 It's written in Stet, whose pages are experimental. This one has only been tried in Chromium.
 
     stet run --watch    # serves it at http://127.0.0.1:8080, and needs Node 22.15 or later

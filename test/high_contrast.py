@@ -18,7 +18,8 @@ def pixels(picture, box):
 def changed_share(first, second, box):
     """The share of the box's pixels that are plainly different in the two pictures."""
     pairs = list(zip(pixels(first, box), pixels(second, box)))
-    return sum(max(abs(a - b) for a, b in zip(*pair)) > 80 for pair in pairs) / len(pairs)
+    changes = [max(abs(a - b) for a, b in zip(one, other)) for one, other in pairs if one != other]
+    return sum(change > 80 for change in changes) / len(pairs)
 
 
 def states_are_visible(tab, theme):

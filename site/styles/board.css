@@ -11,6 +11,13 @@
 
 .board.narrow { width: min(100%, max(340px, (100dvh - 200px) * var(--width) / var(--height))) }
 
+/* A high-contrast theme would drop the fills and rings that show the board's state. They need a dark
+   wall behind them, which reaches a little past the outer panels. */
+@media (forced-colors: active) {
+  .board { forced-color-adjust: none; background: var(--wall); box-shadow: 0 0 0 8px var(--wall) }
+  .letter, .socket { border: none } /* Stet's look would give each a ring like the cursor's. */
+}
+
 .panel {
   position: absolute;
   left: calc(var(--x) * var(--unit));

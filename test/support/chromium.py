@@ -43,10 +43,6 @@ def open_tab():
 class Tab:
     def __init__(self, browser, origin):
         self.browser, self.origin, self.session, self.unread = browser, origin, {}, b""
-        target = self.call("Target.createTarget", url="about:blank")
-        self.session = self.call("Target.attachToTarget", flatten=True, **target)
-        self.call("Emulation.setDeviceMetricsOverride",
-                  width=1280, height=800, deviceScaleFactor=1, mobile=False)
 
     def call(self, method, **params):
         request = {"id": 1, "method": method, "params": params, **self.session}
@@ -77,8 +73,12 @@ class Tab:
 
     def start(self, job, theme):
         """Opens a job with nothing saved. The high-contrast theme is "light", "dark" or None."""
-        self.call("Page.navigate", url="about:blank")
-        self.call("Storage.clearDataForOrigin", origin=self.origin, storageTypes="all")
+        self.session = {}
+        context = self.call("Target.createBrowserContext")
+        target = self.call("Target.createTarget", url="about:blank", **context)
+        self.session = self.call("Target.attachToTarget", flatten=True, **target)
+        self.call("Emulation.setDeviceMetricsOverride",
+                  width=1280, height=800, deviceScaleFactor=1, mobile=False)
         self.call("Emulation.setEmulatedMedia", features=[
             {"name": "forced-colors", "value": "active" if theme else "none"},
             {"name": "prefers-color-scheme", "value": theme or "dark"},
@@ -106,7 +106,7 @@ class Tab:
         for _ in range(4):  # Even with reduced motion, the cables take a few frames to be combed.
             self.evaluate("new Promise(requestAnimationFrame)")
         self.wait_for("document.getAnimations().length === 0")
-        png = base64.b64decode(self.call("Page.captureScreenshot")["data"])
+        png = base64.b64decode(self.call("Page.captureScreenshot", optimizeForSpeed=True)["data"])
         os.makedirs("tmp/screenshots", exist_ok=True)
         with open(f"tmp/screenshots/{name}.png", "wb") as file:
             file.write(png)
@@ -127,6 +127,9 @@ def read_png(png):
     rows = [bytes(size)]
     for start in range(0, len(data), size + 1):
         row, above = bytearray(data[start + 1:start + 1 + size]), rows[-1]
+        if data[start] == 2:  # Most rows are like this, and can be done in one go.
+            rows.append(bytes([(a + b) % 256 for a, b in zip(row, above)]))
+            continue
         for at in range(size):
             left, corner = (row[at - 3], above[at - 3]) if at >= 3 else (0, 0)
             row[at] = (row[at] + predict(data[start], left, above[at], corner)) % 256
