@@ -1,3 +1,4 @@
+import sim
 import test_tabs { BrowserTab, css, open_blank_tab }
 import ./page_helpers { is_lit, read_meter, read_panel, type_word }
 
@@ -38,4 +39,61 @@ test "if nothing can be read, every job starts afresh, and the page says so" {
   type_word(tab, "day")
   tab.reload()
   expect is_lit(tab, 1) and not shows_notice(tab) and tab.stored(:local, "logbook.unread") == saved
+}
+
+// Three jobs' moves, as the page saves them.
+const sample_jobs: List<(Text, List<Text>)> = [
+  ("closet-1", [`{"plug":[0,"DAY"]}`, `{"trace":{"left":7}}`, `{"plug":[1,"FLY"]}`]),
+  ("closet-10", [`{"trace":{"right":{"panel":3,"place":0}}}`, `{"trace":{"left":0}}`]),
+  ("office-1", [`{"trace":{"left":7}}`, `{"plug":[0,"CHEW"]}`, `{"plug":[1,"DEEP"]}`]),
+]
+
+const unreadable_moves: List<Text> = [
+  // These are JSON, but not moves.
+  `{"bogus":1}`,
+  "null",
+  "7",
+  `{"plug":[4,"DAY"]}`,
+  `{"plug":[0]}`,
+  `{"trace":{"left":1.5}}`,
+  `{"a":1,"a":2}`,
+  `{"office-1":[{"trace":{"left":1}}],"last_job":"office-2"}`,
+  // These aren't even JSON.
+  `{"plug":[0,DAY]}`,
+  `{"plug":[0,"DAY]}`,
+  `{"trace":{"left":1x}}`,
+  `{"trace":{"le`,
+  "é",
+  "]}",
+]
+
+fn book_text(jobs: [(Text, List<Text>)]) -> Text {
+  members = jobs
+    .filter(((_, moves)) => not moves.is_empty())
+    .map(((id, moves)) => "\"{id}\":[{moves.join(",")}]")
+  `{"moves":{` + members.join(",") + `},"last_job":"office-3"}`
+}
+
+type Arrival = before_opening | heard | unheard
+
+test "whichever move is unreadable, the next save has all but that job's moves from there on" (
+  arrival: Arrival,
+) {
+  set_time_limit(3m)
+
+  var damaged = copy sample_jobs, kept = copy sample_jobs
+  job = Sim.below(sample_jobs.size)
+  at = Sim.below(sample_jobs[job].1.size + 1)
+  damaged[job].1.insert(at, sim.one_of(unreadable_moves))
+  kept[job].1.truncate(at)
+
+  tab = open_with(if arrival == :before_opening { book_text(damaged) } else { book_text([]) })
+  tab.store(:local, "logbook", book_text(damaged), is_heard: arrival == :heard)
+  was_told = shows_notice(tab)
+  tab.press("/")
+  tab.press_in(css("#letter-0"), "enter")
+  kept.push(("office-3", [`{"trace":{"left":0}}`]))
+  expect tab.stored(:local, "logbook") == book_text(kept)
+  expect tab.stored(:local, "logbook.unread") == book_text(damaged)
+  expect was_told == (arrival != :unheard) and shows_notice(tab)
 }
