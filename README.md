@@ -76,6 +76,15 @@ traced letter is being entered or skipped, so skipping has three limits:
   spill into the next panel. So if you skip it, and want to type that same letter next, click the
   new word's first socket or press Left first.
 
+## Damaged saves
+
+A saved move that can't be read costs its own job that move and the later ones. The job's earlier
+moves and every other job are kept, even if the text is no longer JSON. If nothing can be read, all
+jobs start afresh. Either way, the page says that some saved progress couldn't be read.
+
+The next save, which is a move or a job that's picked, keeps the old text aside in the browser's
+storage as `logbook.unread`. Later visits then don't repeat the notice.
+
 ## The rules that it keeps
 
 Most tangles have several answers, so the game doesn't hide just one. It finds them all, and keeps

@@ -52,6 +52,9 @@ body {
 .meter dd { margin: 0; font: 700 1.05rem var(--font-label) }
 .meter .pay { color: var(--lamp); animation: debit 0.8s }
 
+.damage { display: flex; align-items: center; justify-content: space-between; margin: 0; padding-block: 4px }
+.damage p { margin: 0 }
+
 @keyframes debit { from { color: var(--probe) } }
 
 @media (width < 700px) {

@@ -37,12 +37,20 @@ view Page() {
         <span class="wide-only">"How to play"</span>
       </button>
     </header>
+    if workbench.shows_damage { <DamageNotice/> }
     <Board/>
     if workbench.game.is_won() { <Receipt/> } else { <Bench/> }
     if @shows_jobs { <JobBoard on.close={@shows_jobs = false}/> }
     if @shows_help { <Help on.close={@shows_help = false}/> }
     <toasts.ToastList/>
   </main>
+}
+
+view DamageNotice() {
+  <div class="alert warning damage" role="alert">
+    <p>"Some saved progress couldn’t be read."</p>
+    <button class="ghost small" on.click={workbench.dismiss_damage()}>"Dismiss"</button>
+  </div>
 }
 
 view Meter() {

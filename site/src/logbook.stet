@@ -23,6 +23,10 @@ pub data Tally { jobs: List<Progress>, done: Int, earned: Int }
 
 pub fn Logbook.new() -> Logbook { Logbook {} }
 
+pub fn Logbook.restored(take moves: Map<Text, List<Move>>, last_job: Str) -> Logbook {
+  Logbook { moves, last_job }
+}
+
 fn Logbook.moves_of(self, job: Job) -> [Move] { @moves.get(job.id()) else [] }
 
 // Whether each job's moves begin with all those that it had in the earlier book.

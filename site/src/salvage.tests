@@ -41,6 +41,41 @@ test "if nothing can be read, every job starts afresh, and the page says so" {
   expect is_lit(tab, 1) and not shows_notice(tab) and tab.stored(:local, "logbook.unread") == saved
 }
 
+test "a logbook that's cut short keeps the moves that are whole" {
+  tab = open_with(damaged_book.cut_text("bogus").0)
+  expect shows_notice(tab) and read_panel(tab, 1) == "DAY"
+  tab.click("Closet 1")
+  tab.click("Closet 2")
+  tab.visit("/?job=office-1")
+  expect read_panel(tab, 1) == "C..." and read_meter(tab) == ["1", "$150"]
+}
+
+test "the notice stays until it's dismissed, even if a move is saved as the page opens" {
+  traces = [0, 1, 2].map(place => `{"trace":{"right":{"panel":0,"place":` + "{place}}}}")
+  tab = open_with(`{ "moves" : { "closet-1" : [ ` + traces.join(" , ") + ", 7 ] } }")
+  expect is_lit(tab, 1) and shows_notice(tab)
+  tab.click("Dismiss")
+  expect not shows_notice(tab)
+}
+
+test "damage that comes during play leaves the other jobs alone" {
+  tab = open_with(`{"last_job":"office-1"}`)
+  type_word(tab, "chew")
+  tab.store(:local, "logbook", damaged_book)
+  expect is_lit(tab, 1) and shows_notice(tab)
+  tab.visit("/?job=closet-1")
+  expect read_panel(tab, 1) == "DAY"
+}
+
+test "a salvaged game can be played when nothing can be saved" {
+  tab = open_with(damaged_book)
+  tab.set_storage_full(true)
+  tab.click("Dismiss")
+  type_word(tab, "chewdeep")
+  expect tab.count(css(".lit")) == 2 and read_meter(tab) == ["1", "$150"] and not shows_notice(tab)
+  expect tab.stored(:local, "logbook") == damaged_book
+}
+
 // Three jobs' moves, as the page saves them.
 const sample_jobs: List<(Text, List<Text>)> = [
   ("closet-1", [`{"plug":[0,"DAY"]}`, `{"trace":{"left":7}}`, `{"plug":[1,"FLY"]}`]),

@@ -1,4 +1,5 @@
 // The job that's open, and all that the player can do to it.
+import json
 import router
 import storage
 import ./advice
@@ -6,9 +7,22 @@ import ./game { End, Link, Socket }
 import ./jobs { Job }
 import ./logbook { Logbook, Move }
 import ./pencil { Mark, Pencil }
+import ./salvage
 import ./tangle { panel_count }
 
-live saved = storage.slot("logbook", Logbook(), on.outside_change: catch_up())
+const storage_key = "logbook"
+
+// The saved text, if it couldn't be read whole when it was last looked at.
+var damaged_text = find_damage()
+pub var shows_damage = @damaged_text is not none
+
+live saved = storage.slot(
+  storage_key,
+  Logbook(),
+  from_text: salvage.read,
+  on.outside_change: follow_other_tab(),
+)
+
 pub live book = @saved.value
 
 pub var job = first_job()
@@ -132,6 +146,8 @@ pub fn change_panel(step: Int) {
 
 pub fn change_place(step: Int) { @pencil.change_place(@game, step) }
 
+pub fn dismiss_damage() { @shows_damage = false }
+
 fn put_down_probe() {
   @is_probing = false
   @just_traced = none
@@ -147,6 +163,11 @@ fn trace_cable(end: End) {
   @is_probing = false
   @just_traced = @game.link_at(end)
   if end is :right(_) { @pencil.follow_trace(@game) }
+  catch_up()
+}
+
+fn follow_other_tab() {
+  look_for_damage()
   catch_up()
 }
 
@@ -174,5 +195,30 @@ fn play(move: Move) {
 }
 
 // These two are all that can save, and each does it by one of the logbook's methods.
-fn save_move(played: Job, move: Move) { @saved.change(book => book.record(played, move)) }
-fn save_opened(opened: Job) { @saved.change(book => book.note_opened(opened)) }
+fn save_move(played: Job, move: Move) {
+  keep_damage_aside()
+  @saved.change(book => book.record(played, move))
+}
+
+fn save_opened(opened: Job) {
+  keep_damage_aside()
+  @saved.change(book => book.note_opened(opened))
+}
+
+// The slot only does this for text that gives it no value, and salvage always gives it one.
+fn keep_damage_aside() {
+  look_for_damage()
+  if @damaged_text is some(text) { _ = Storage.set(:local, "{storage_key}.unread", text) }
+}
+
+fn look_for_damage() {
+  found = find_damage()
+  if found is not none and found != @damaged_text { @shows_damage = true }
+  @damaged_text = found
+}
+
+// The saved text, if it can't be read whole.
+fn find_damage() -> Text? {
+  text = try Storage.get(:local, storage_key)
+  if json.try_decode<Logbook>(text) is none { text } else { none }
+}

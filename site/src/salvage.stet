@@ -1,0 +1,57 @@
+// What can still be read of a saved logbook that's damaged.
+import json { RawJson }
+import ./jobs { Room, jobs_in }
+import ./logbook { Logbook, Move }
+
+// Each job keeps its moves up to the first that can't be read. Any later ones would be played on a
+// different game, and might show other cables than they did.
+pub fn read(text: Str) -> Logbook? {
+  if json.try_decode<Logbook>(text) is some(whole) { return whole }
+  fields = members(text, ["moves", "last_job"])
+  ids = Room.all.flat_map(room => jobs_in(room)).map(job => job.id())
+  var moves = Map<Text, List<Move>>()
+  for id, list in members(fields.get("moves") else "", ids) {
+    readable = leading_moves(list)
+    if not readable.is_empty() { moves[id] = readable }
+  }
+
+  last_job = leading_value<Text>(fields.get("last_job") else "", '"')
+  Logbook.restored(moves, if last_job is some((id, _)) { id } else { "" })
+}
+
+// The text of each of an object's values. If the object isn't JSON, these names are searched for,
+// and each value has all that follows it too.
+fn members(text: Str, names: [Text]) -> Map<Text, Text> {
+  var found = Map<Text, Text>()
+  if json.try_decode<Map<Text, RawJson>>(text) is some(object) {
+    for name, value in object { found[name] = value.text() }
+  } else {
+    for name in names {
+      if text.cut_text("\"{name}\":") is (_, some(rest)) { found[name] = rest }
+    }
+  }
+
+  found
+}
+
+fn leading_moves(list: Str) -> List<Move> {
+  var moves = List<Move>()
+  var rest = list.trim().strip_prefix("[") else return []
+  while leading_value<Move>(rest, '}') is some((move, size)) {
+    moves.push(move)
+    rest = rest[size..].trim().strip_prefix(",") else break
+  }
+
+  moves
+}
+
+// The value that the text begins with, and its size. `closer` is the last byte of any such value.
+fn leading_value<T: json.Json>(text: Str, closer: u8) -> (T, Int)? {
+  for size in 1..=text.size {
+    if text[size - 1] == closer and json.try_decode<T>(text[..size]) is some(value) {
+      return (value, size)
+    }
+  }
+
+  none
+}
