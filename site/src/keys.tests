@@ -1,5 +1,5 @@
-import test_tabs
-import ./page_helpers { open_office, read_panel }
+import test_tabs { open_tab }
+import ./page_helpers { advice_line, open_office, read_board, read_panel, type_word }
 
 with test_tabs
 
@@ -8,4 +8,13 @@ test "Backspace erases while Shift is held" {
   tab.key_down("shift")
   for key in ["C", "H", "backspace"] { tab.press(key) }
   expect read_panel(tab, 1) == "C..."
+}
+
+test "every command does the same for someone who's holding Shift" {
+  (plain, shifted) = (open_office(), open_tab("/?job=office-1", browser: "other"))
+  command = commands[each(0..commands.size)]
+  for tab in [plain, shifted] { type_word(tab, "ch") }
+  plain.press(command.keys)
+  shifted.press("shift+{command.keys}")
+  expect read_board(shifted) == read_board(plain) and advice_line(shifted) == advice_line(plain)
 }
