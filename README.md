@@ -50,7 +50,8 @@ That has two limits:
 - A panel that's only partly filled keeps its letters, and lights as soon as they make a right word.
 
 Once you've typed a wrong word, your next letter begins a new one. Enter and Space change nothing
-there, and `/` moves the cursor to the first open socket, for Enter to trace.
+there, and `/` moves the cursor to the first open socket, for Enter to trace. Backspace, the arrows
+and Escape work as usual while Shift is held.
 
 ## Traced letters
 

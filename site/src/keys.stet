@@ -23,7 +23,8 @@ pub fn press(event: KeyEvent) {
   if typed_letter(event) is some(char) {
     workbench.write(Mark { char })
   } else {
-    run(@listener.press(event, commands) else return)
+    // Someone who types capitals keeps Shift held.
+    run(@listener.press(KeyEvent { ..event, shift: false }, commands) else return)
   }
 
   focus_cursor()

@@ -10,9 +10,12 @@ test "Backspace erases while Shift is held" {
   expect read_panel(tab, 1) == "C..."
 }
 
-test "every command does the same for someone who's holding Shift" {
+test "every editing key does the same for someone who's holding Shift" {
   (plain, shifted) = (open_office(), open_tab("/?job=office-1", browser: "other"))
-  command = commands[each(0..commands.size)]
+
+  // With Shift, the probe's key types another character, "?".
+  named_keys = commands.filter(it => it.id != :probe)
+  command = named_keys[each(0..named_keys.size)]
   for tab in [plain, shifted] { type_word(tab, "ch") }
   plain.press(command.keys)
   shifted.press("shift+{command.keys}")
