@@ -41,6 +41,22 @@ test "the probe can be put down without paying" {
   expect read_meter(tab) == ["0", "$160"] and read_panel(tab, 1) == "CH.."
 }
 
+test "a click is free once the player has gone back to typing or erasing" {
+  tab = open_office()
+  is_erasing = each(false, true)
+  if is_erasing { type_word(tab, "ch") }
+  tab.click("Trace a cable · $10")
+  if is_erasing {
+    each(tab.press("backspace"), tab.press("shift+backspace"), tab.click("Erase"))
+  } else {
+    tab.press("c")
+  }
+
+  tab.click(css("#socket-2-1"))
+  expect read_panel(tab, 1) == "C..." and read_panel(tab, 2) == "...."
+  expect tab.count(css("#panel-2.chosen")) == 1 and read_meter(tab) == ["0", "$160"]
+}
+
 test "a cable can be traced from the keyboard" {
   tab = open_office()
   for key in ["/", "down", "right", "right", "right", "enter"] { tab.press(key) }

@@ -88,6 +88,9 @@ pub fn write(mark: Mark) {
 
   claim old @game.is_won() or light_finished_panels called
 
+  // The next click is free.
+  claim old @game.is_won() or not @is_probing
+
   if @game.is_won() { return }
   put_down_probe()
   @pencil.write(@game, mark)
@@ -129,6 +132,8 @@ pub fn toggle_probe() {
 }
 
 pub fn erase() {
+  claim not @is_probing
+
   put_down_probe()
   @pencil.erase(@game)
 }
