@@ -11,8 +11,7 @@ many letters go from each panel to each other panel.
   earns three stars, and up to three earns two.
 
 There are 120 jobs, in three rooms with words of three, four and five letters, and a link such as
-`?job=office-12` opens one. Lit words and traces are saved in the browser. Pencilled letters aren't,
-so they go when you reload or open another job.
+`?job=office-12` opens one. Lit words and traces are saved in the browser.
 
 In a high-contrast theme the board keeps its own colors, and the rest of the page takes the theme's.
 
@@ -20,22 +19,19 @@ It's written in Stet, whose pages are experimental. This one has only been tried
 
     stet run --watch    # serves it at http://127.0.0.1:8080, and needs Node 22.15 or later
     stet test           # runs the tests
+    stet test --scripts # also checks high contrast, which needs Python 3.10 and Chromium
     stet prove          # proves the claims
     stet release        # writes the site to site/dist
 
-## Questions for the owner
+## Limits
 
-1. **Should a trace send the cursor to the start of the word?** It's left just after the traced
-   socket, which suits filling in the rest. But in Closet 1, typing BAY, tracing its middle socket
-   and typing DAY lights BAD. It could go to the start when the panel has no guess or a whole one.
-2. **May a trace leave only a rare word?** It can in Closet 1, 3, 5, 9, 10 and 31, Office 4, 7, 18,
-   24, 25 and 32, and Exchange 36. Dealing those again would change saved games, as would adding
-   ARK to the list. Both need saves that record the traced cable itself.
-3. **Should pencilled letters be saved?** A reload or another job drops them.
-4. **Should saves outlast a killed browser, and a damaged logbook be reported?** The first means
-   moving every player's logbook to Stet's `:unsent` storage.
-5. **Should the board keep its own colors in a high-contrast theme?** There, the cursor can't be
-   seen, and a lit panel differs from a dark one only by its combed cables.
+- **A trace may leave only a rarer word.** It can in Closet 1, 3, 5, 9, 10 and 31, Office 4, 7, 18,
+  24, 25 and 32, and Exchange 36.
+- **Pencilled letters aren't saved.** They go when you reload or open another job.
+- **A killed browser or full storage may lose the latest moves.**
+- **After a word lights, tapping another copy of its traced ending's letter begins the next word.**
+
+The next two sections give the limits on entering a word.
 
 ## Changing a guess
 
@@ -109,8 +105,9 @@ These hold for any tangle and any sequence of moves:
   other socket, just that socket changes. Writing never changes another panel's pencilled letters.
 - **A whole word comes out as it was entered.** If choosing a socket, an arrow key or erasing leaves
   the cursor on the first open socket of an empty or full panel, and you enter a whole word that
-  agrees with its traced letters, the panel holds just that word. That's proved of the pencil, with
-  nothing traced or lit partway through the word. The keys and clicks that drive it are only tested.
+  agrees with its traced letters, the panel holds just that word. So it does after a trace from a
+  socket that leaves the panel empty or full. That's proved of the pencil, with nothing traced or lit
+  partway through the word. The keys, clicks and traces that drive it are only tested.
 
 A lit panel is final. Its combed cables count as traced, free of charge, so a later trace has to
 agree with them.
@@ -144,24 +141,24 @@ These hold for any saved moves, even ones that were edited by hand:
 
 ### Proved of the handlers
 
-- **Only two one-line functions can save.** One records a move, and one notes which job is open.
+- **Only two small functions can save.** One records a move, and one notes which job is open.
 - **Guessing is free.** A trace is only recorded with the probe in hand, by pressing a cable's end.
+- **Entering a letter or erasing puts the probe down,** in a job that isn't yet won.
 - **Every full panel is tried.** Until the job is won, a letter that's entered goes to the pencil,
   and each panel that's then full has its word tried. Each move that would count is recorded for
   the open job.
 
 ### Where the proofs stop
 
-- No claim says which handler a key or a click calls, what moves the cursor, when the probe is picked
-  up or put down, or which figures are drawn. Nor does one say that the game on the page is the
-  logbook's, that those two one-line functions do nothing else, or that the panels are tried after a
+- No claim says which handler a key or a click calls, what moves the cursor, when else the probe is
+  picked up or put down, or which figures are drawn. Nor does one say that the game on the page is the
+  logbook's, that those two small functions do nothing else, or that the panels are tried after a
   trace, after a move in another tab, or when a job opens. All of that is tested.
 - The claims about handlers rest on Stet's model of a page, which is experimental.
 - The proofs are about one word list and one set of jobs. Tests guard against a change to those.
 - They trust the browser to keep what's saved. It can lose a move if its storage is full, if it's
   killed, or if two tabs save within a few milliseconds, and a cable that was traced and lost may
-  come out somewhere else. If any part of the logbook can't be read, every job starts afresh. The
-  page only warns of full storage.
+  come out somewhere else. Of those, the page only warns of full storage.
 - Two things are **checked at run time,** whenever a job is read: that it has an answer, and that it
   has as many cables as its fee pays for. The tests try both on all 120 jobs.
 
@@ -182,6 +179,12 @@ These hold for any saved moves, even ones that were edited by hand:
 - In drawn sessions of keys, taps, traces, reloads and two tabs, which may not have heard of each
   other's moves, nothing that's shown is contradicted, any answer that's left wins, and the meter,
   the receipt and the job board give the pay for the traces that were made.
+- A trace from a socket erases nothing, and leaves the cursor where "Traced letters" says, which
+  Enter, Space and another window don't change. That's tried on drawn jobs, panels and sockets.
+- All of "Damaged saves", with several kinds of unreadable move in drawn places, which come before
+  the page opens or while it's open.
+- In light and dark high-contrast themes, the board looks as it ordinarily does. test/high_contrast.py
+  compares pictures, with Chromium's emulation of forced colors.
 - A right word is never left dark. The page tests check that after each event, as far as their time
   allows.
 - Each job has the same answers, in the same order, and shows the same cables as when it was
@@ -198,6 +201,7 @@ such as ARK, which would be in an answer to Closet 20.
 |-|-|
 | tangle, solver, game, letters_kept | The puzzle's rules, and their proofs |
 | pencil, advice, pay, logbook | Typing, the reasons for a dark panel, the score, and what's saved |
+| salvage | Reading what's left of a damaged logbook |
 | proofs, golden | The advice's lemmas, and what each job has shown to players |
 | words, jobs, dealer | The word lists, the jobs, and the code that dealt them |
 | layout, curves | Where the panels are, and the cables' shapes |
@@ -217,4 +221,5 @@ the line, or saved games will change. For a new job, add the line that this prin
     stet eval site/src/game.tests 'fingerprint(Job { room: :office, number: 12 })'
 
 The page uses Stet's look, icons, dialogs, tabs, toasts and shortcuts. It leaves widgets/tooltips,
-since every control has its words beside it or in the help, and a phone has no hover.
+since every control has its words beside it or in the help, and a phone has no hover. The notice of
+a damaged save is the look's alert and not a toast, which would sit over the tools until dismissed.
