@@ -92,10 +92,10 @@ pub fn write(mark: Mark) {
   claim old @game.is_won() or not @is_probing
 
   if @game.is_won() { return }
-  put_down_probe()
   @pencil.write(@game, mark)
   light_finished_panels()
   @pencil.leave_lit_panel(@game, was_typing: true)
+  put_down_probe()
 }
 
 // A letter on the left can be tapped instead of typed, unless it's known to go to another panel.
