@@ -304,7 +304,9 @@ pub proof fn whole_word_is_kept_after_trace(earlier: Pencil, game: Game, word: [
   }
 
   claim every place in 0..word.size {
-    earlier.after_route(game, :trace).after_word(game, word).char_at(game, Socket { panel: earlier.panel, place })
+    earlier.after_route(game, :trace)
+        .after_word(game, word)
+        .char_at(game, Socket { panel: earlier.panel, place })
       == word[place].char
   }
 }
