@@ -9,6 +9,7 @@ many letters go from each panel to each other panel.
   If it isn't, the page says why.
 - When you're stuck, trace one cable from either end. That takes $10 off the job's pay. No traces
   earns three stars, and up to three earns two.
+- For a harder job and $50 more, cut the power. Then only the whole answer lights.
 
 There are 120 jobs, in three rooms with words of three, four and five letters, and a link such as
 `?job=office-12` opens one. Lit words and traces are saved in the browser.
@@ -27,7 +28,7 @@ It's written in Stet, whose pages are experimental. This one has only been tried
 
 - **A trace may leave only a rarer word.** It can in Closet 1, 3, 5, 9, 10 and 31, Office 4, 7, 18,
   24, 25 and 32, and Exchange 36.
-- **Pencilled letters aren't saved.** They go when you reload or open another job.
+- **With the power on, pencilled letters aren't saved.** They go when you reload or open another job.
 - **A killed browser or full storage may lose the latest moves.**
 - **After a word lights, tapping another copy of its traced ending's letter begins the next word.**
 
@@ -72,6 +73,36 @@ traced letter is being entered or skipped, so skipping has three limits:
   already in place. Typing the ending anyway, or tapping the letters that are wired to it, doesn't
   spill into the next panel. So if you skip it, and want to type that same letter next, click the
   new word's first socket or press Left first.
+
+## With the power off
+
+"Cut the power" is offered in a job that has no lit panel, and has never had its power cut. Traces
+and pencilled letters stay. No panel then lights alone, even if it's fully traced, and every whole
+word leaves the cursor as a wrong one does. Once the four words are an answer, they all light.
+
+- **A word fits** if it's in the list, and can be wired into its panel within the bundles and traces.
+  Each full panel has a tick or a cross. A word that doesn't fit gets the usual reason, and nothing is
+  said of whether a word that fits is in an answer.
+- **Words clash** if each fits, but they can't all have their own cables at once. The page names the
+  fewest panels that clash, and on a tie the lowest numbers. A fault in the chosen panel or a message
+  about tracing comes first, but the panels that clash are marked on the board even then.
+- **While nothing clashes,** each letter on the left that a fitting word uses has its panel's number
+  in a tab, unless it's traced. It can still be tapped. Where there's a choice of cables, the marks
+  follow the letters that you tapped as far as they can, and say nothing about the answer.
+- **The power and the pencilled letters are saved.** A tab takes up the letters that another saves,
+  so the last to save wins. Moving the cursor saves nothing.
+- **"Restore the power"** asks first, and makes the job an ordinary one for good, with no bonus. Its
+  full panels are then judged from 1 to 4.
+- **A win adds $50,** and the stars are as usual. "Next job" then cuts the power in the job that it
+  opens, if that's offered there. Picking a job from the job board never does.
+
+These must always hold:
+
+- With the power off, only a trace or a win tells you anything that you couldn't work out from the
+  bundles, your traces and whether your own words are in the list.
+- With the power off, any answer that agrees with your traces wins, and nothing else does. Four full
+  panels that don't win always show a word that doesn't fit, or a true clash.
+- The bonus is paid once, and only if no panel lit before the win.
 
 ## Damaged saves
 
