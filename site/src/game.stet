@@ -24,6 +24,9 @@ pub fn Link.has_end(self, end: End) -> Bool {
   }
 }
 
+// A job's power can only be cut once. It stays off in a job that's won that way.
+pub type Power = uncut | off | restored
+
 pub type Game {
   pub readonly tangle: Tangle,
   // The cables that have been traced or combed.
@@ -31,6 +34,7 @@ pub type Game {
   // The word on each solved panel.
   pub readonly lit: [Text?; panel_count] = [none, none, none, none],
   pub readonly trace_count: Int = 0,
+  pub readonly power: Power = :uncut,
   // The most familiar comes first, and traces follow that one.
   possible: List<Wiring>,
 }
@@ -47,15 +51,20 @@ pub type Game {
   }
   // No cable is shown twice, or paid for without being shown.
   claim @shown.all_distinct(link => link.cable) and 0 <= @trace_count <= @shown.size
+  // With the power off, no panel is lit alone.
+  claim @power != :off or every to: Panel { (@lit[to] is none) == (@lit[0] is none) }
   claim every pub method { @follows(old self) }
 
-// Whether this game takes back nothing that the earlier one showed, and refunds no trace.
+// Whether this game takes back nothing that the earlier one showed, and refunds no trace. The power
+// only goes from uncut to off to restored, and not once a panel has lit.
 pub spec fn Game.follows(self, earlier: Game) -> Bool {
   @tangle == earlier.tangle
     and @shown.size >= earlier.shown.size
     and @shown[..earlier.shown.size] == earlier.shown
     and (every to: Panel { earlier.lit[to] is none or @lit[to] == earlier.lit[to] })
     and @trace_count >= earlier.trace_count
+    and (@power == earlier.power
+      or (@power != :uncut and earlier.power != :restored and earlier.is_all_dark()))
 }
 
 spec fn agrees(wiring: Wiring, shown: [Link], lit: [Text?; panel_count]) -> Bool {
@@ -88,6 +97,7 @@ pub fn Game.start(tangle: Tangle) -> Game? {
     game.tangle == tangle
       and game.shown.is_empty()
       and game.trace_count == 0
+      and game.power == :uncut
       and every word in game.lit { word is none }
   }
 
@@ -111,6 +121,29 @@ pub fn Game.char_at(self, socket: Socket) -> u8? {
 
 pub fn Game.is_won(self) -> Bool { @lit.all(word => word is not none) }
 
+pub fn Game.is_all_dark(self) -> Bool { @lit.all(word => word is none) }
+
+pub fn Game.can_cut_power(self) -> Bool { @power == :uncut and @is_all_dark() }
+
+// Whether the job is still being worked, with the power off.
+pub fn Game.is_unpowered(self) -> Bool { @power == :off and @is_all_dark() }
+
+pub fn Game.cut_power(edit self) {
+  spec is_offered = old @power == :uncut and every word in old @lit { word is none }
+  claim @power == if is_offered { Power.off } else { old @power }
+  claim identical(self, Game { ..old self, power: @power })
+
+  if @can_cut_power() { @power = :off }
+}
+
+pub fn Game.restore_power(edit self) {
+  claim @power
+    == if old @power == :off and not (old self).is_won() { Power.restored } else { old @power }
+  claim identical(self, Game { ..old self, power: @power })
+
+  if @is_unpowered() { @power = :restored }
+}
+
 // Every word that's in an answer that's still possible, with the most familiar answers' first.
 pub fn Game.possible_words(self) -> List<Text> {
   var found = List<Text>()
@@ -125,7 +158,7 @@ pub fn Game.possible_words(self) -> List<Text> {
 
 // Shows where a cable runs, for a price. It's free, and does nothing, if that's already known.
 pub fn Game.trace(edit self, end: End) {
-  claim @tangle == old @tangle and @lit == old @lit
+  claim @tangle == old @tangle and @lit == old @lit and @power == old @power
   claim identical(self, old self)
     or (@trace_count == old @trace_count + 1
       and @shown.size == old @shown.size + 1
@@ -175,17 +208,21 @@ fn Game.show(edit self, link: Link) {
   claim @shown == old @shown + [link]
   claim @possible == (old @possible).filter(wiring => has_link(wiring, link))
   claim @tangle == old @tangle and @lit == old @lit and @trace_count == old @trace_count
+  claim @power == old @power
 
   @possible.retain(wiring => has_link(wiring, link))
   @shown.push(link)
 }
 
-// Whether the panel is dark, and some answer that's still possible has this word there.
+// Whether the panel is dark, the power is on, and some answer that's still possible has this word
+// there.
 pub fn Game.accepts(self, to: Panel, word: Str) -> Bool {
   claim result
-    == (@lit[to] is none and any answer: Wiring { @allows(answer) and answer[to].word == word })
+    == (@power != :off
+      and @lit[to] is none
+      and any answer: Wiring { @allows(answer) and answer[to].word == word })
 
-  @lit[to] is none and @possible.any(wiring => wiring[to].word == word)
+  @power != :off and @lit[to] is none and @possible.any(wiring => wiring[to].word == word)
 }
 
 pub fn Game.plug(edit self, to: Panel, word: Str) {
@@ -194,7 +231,7 @@ pub fn Game.plug(edit self, to: Panel, word: Str) {
   // Each word of an open answer lights its panel, and combing leaves that answer open.
   // So its four words win, in whatever order they come.
   claim every answer: Wiring {
-    if (old self).is_open_to(answer) and answer[to].word == word {
+    if old @power != :off and (old self).is_open_to(answer) and answer[to].word == word {
       @lit[to] == word and @is_open_to(answer)
     }
   }
@@ -202,11 +239,38 @@ pub fn Game.plug(edit self, to: Panel, word: Str) {
   claim identical(self, old self) or (old @lit[to] is none and @lit[to] == word)
   claim every other: Panel { other == to or @lit[other] == old @lit[other] }
   claim @shown.size >= old @shown.size and @shown[..old @shown.size] == old @shown
-  claim @tangle == old @tangle and @trace_count == old @trace_count
+  claim @tangle == old @tangle and @trace_count == old @trace_count and @power == old @power
 
   if not @accepts(to, word) { return }
   @possible.retain(wiring => wiring[to].word == word)
   @lit[to] = word
+  @comb_lit_panels()
+}
+
+// Whether these four words would win a job that's being worked with the power off.
+pub fn Game.accepts_all(self, guess: [Text; panel_count]) -> Bool {
+  claim result
+    == (@is_unpowered() and any answer: Wiring { @allows(answer) and has_words(answer, guess) })
+
+  @is_unpowered() and @possible.any(wiring => has_words(wiring, guess))
+}
+
+pub fn has_words(wiring: Wiring, guess: [Text; panel_count]) -> Bool {
+  wiring.size == panel_count and every to in 0..panel_count { wiring[to].word == guess[to] }
+}
+
+pub fn Game.plug_all(edit self, guess: [Text; panel_count]) {
+  claim if (old self).accepts_all(guess) {
+    every to: Panel { @lit[to] == guess[to] }
+  } else {
+    identical(self, old self)
+  }
+
+  claim @tangle == old @tangle and @trace_count == old @trace_count and @power == old @power
+
+  if not @accepts_all(guess) { return }
+  @possible.retain(wiring => has_words(wiring, guess))
+  @lit = [guess[0], guess[1], guess[2], guess[3]]
   @comb_lit_panels()
 }
 
@@ -221,6 +285,7 @@ spec fn keeps_answers(before: Game, after: Game) -> Bool {
   after.tangle == before.tangle
     and after.lit == before.lit
     and after.trace_count == before.trace_count
+    and after.power == before.power
     and after.shown.size >= before.shown.size
     and after.shown[..before.shown.size] == before.shown
     and every answer: Wiring {

@@ -80,6 +80,45 @@ test "combing waits rather than spoil an answer" {
   expect game.is_won() and game.shown.size == 16
 }
 
+fn unpowered_game() -> Game {
+  var game = sample_game()
+  game.cut_power()
+  game
+}
+
+test "with the power off, only a whole answer lights" {
+  var game = unpowered_game()
+  play(edit game, "LICK LOVE COAT MESH")
+
+  // Each of these words is in some answer.
+  game.plug_all(["MILK", "LOVE", "COAT", "MESH"])
+  expect game == unpowered_game()
+  game.plug_all(each(["LICK", "LOVE", "COAT", "MESH"], ["MILK", "COVE", "ECHO", "SALT"]))
+  expect game.is_won() and game.shown.size == 16 and game.trace_count == 0
+  game.restore_power()
+  expect game.power == :off
+}
+
+test "with the power off, an answer that goes against a traced cable doesn't win" {
+  var game = unpowered_game()
+  game.trace(:right(socket(0, 0)))
+  game.plug_all(["MILK", "COVE", "ECHO", "SALT"])
+  expect game.is_all_dark()
+  game.plug_all(["COIL", "LOCK", "HAVE", "STEM"])
+  expect game.is_won() and game.trace_count == 1
+}
+
+test "the power can be cut once, and only before a panel lights" {
+  var lit = sample_game(), restored = unpowered_game()
+  lit.plug(0, "LICK")
+  lit.cut_power()
+  restored.restore_power()
+  restored.cut_power()
+  expect lit.power == :uncut and restored.power == :restored
+  play(edit restored, "LICK LOVE COAT MESH")
+  expect restored.is_won()
+}
+
 type Step =
   | trace_left(cable: u8)
   | trace_right(panel: Panel, place: u8)
