@@ -1,12 +1,18 @@
 // What's saved: the moves that were made on each job. A game is rebuilt by making them again, so
 // nothing that's saved can put it in a state that breaks its rules.
 import json { Json }
-import ./game { End, Game, traces_are_limited }
+import ./game { End, Game, has_words, traces_are_limited }
 import ./jobs { Job, JobNumber, Room, jobs_in, jobs_per_room }
 import ./pay
 import ./tangle { Panel, Wiring, panel_count }
 
-pub type Move = trace(end: End) | plug(panel: Panel, word: Text)
+pub type Move =
+  | trace(end: End)
+  | plug(panel: Panel, word: Text)
+  | cut_power
+  | restore_power
+  | plug_all(guess: [Text; panel_count])
+
 Move is Json
 
 // Both fields know a job by its id.
@@ -48,6 +54,9 @@ fn after(take game: Game, move: Move) -> Game {
   match move {
     :trace(end) => game.trace(end)
     :plug(panel, word) => game.plug(panel, word)
+    :cut_power => game.cut_power()
+    :restore_power => game.restore_power()
+    :plug_all(guess) => game.plug_all(guess)
   }
 
   game
@@ -58,7 +67,7 @@ pub fn would_count(game: Game, move: Move) -> Bool {
   claim result == (after(game, move) != game)
 
   next = after(game, move)
-  next.trace_count != game.trace_count or next.lit != game.lit
+  next.trace_count != game.trace_count or next.lit != game.lit or next.power != game.power
 }
 
 // The job's game after these moves. To a proof, it's none if a call on the way doesn't return.
@@ -174,8 +183,8 @@ proof fn more_moves_follow(job: Job, moves: [Move], count: Int) {
   if count < moves.size { more_moves_follow(job, moves[..moves.size - 1], count) }
 }
 
-// Whatever has been saved, any answer that agrees with what the job shows wins it, once each of its
-// words has been entered. They may come in any order, and more than once.
+// Whatever has been saved, with the power on, any answer that agrees with what the job shows wins
+// it, once each of its words has been entered. They may come in any order, and more than once.
 pub proof fn any_answer_wins(
   earlier: Logbook,
   later: Logbook,
@@ -188,7 +197,7 @@ pub proof fn any_answer_wins(
   require every to: Panel { more.has(:plug(to, answer[to].word)) }
   claim if earlier.game(job) returns before {
     if later.game(job) returns now {
-      if before.allows(answer) {
+      if before.power != :off and before.allows(answer) {
         now.is_won() and every to: Panel { now.lit[to] == answer[to].word }
       }
     }
@@ -205,14 +214,34 @@ proof fn words_light(job: Job, moves: [Move], answer: Wiring, more: [Move]) {
   require are_words_of(answer, more)
   claim if played(job, moves) is some(before)
       and played(job, moves + more) is some(now)
+      and before.power != :off
       and before.allows(answer) {
     now.is_open_to(answer)
+      and now.power != :off
       and every move in more { move is :plug(to, word) and now.lit[to] == word }
   }
 
   if more.size > 0 {
     words_light(job, moves, answer, more[..more.size - 1])
     prove (moves + more)[..moves.size + more.size - 1] == moves + more[..more.size - 1]
+  }
+}
+
+// With the power off, four words that are recorded win just when they're an answer that agrees with
+// the job's traces.
+pub proof fn just_an_answer_wins_unpowered(
+  earlier: Logbook,
+  later: Logbook,
+  job: Job,
+  guess: [Text; panel_count],
+) {
+  require later.moves_of(job) == earlier.moves_of(job) + [Move.plug_all(guess)]
+  claim if earlier.game(job) returns before {
+    if later.game(job) returns now {
+      if before.is_unpowered() {
+        now.is_won() == any answer: Wiring { before.allows(answer) and has_words(answer, guess) }
+      }
+    }
   }
 }
 

@@ -25,6 +25,25 @@ test "only moves that count are recorded, and a job is done at its fourth word" 
   expect book.progress(Job { room: :closet, number: 2 }) == :untouched
 }
 
+test "with the power off, no word is recorded until four of them win" {
+  var book = Logbook {}
+  book.record(job, :plug_all(["DAY", "FLY", "RUB", "BAD"]))
+  book.record(job, :restore_power)
+  expect book.progress(job) == :untouched
+
+  for _ in 0..2 {
+    book.record(job, :cut_power)
+    book.record(job, :plug(0, "DAY"))
+    book.record(job, :plug_all(["BAD", "FLY", "RUB", "DAB"]))
+  }
+
+  expect book.progress(job) == :begun
+  book.record(job, :plug_all(["DAY", "FLY", "RUB", "BAD"]))
+  book.record(job, :restore_power)
+  expect book.game(job).is_won()
+  expect json.encode(book.moves_of(job)) == `["cut_power",{"plug_all":["DAY","FLY","RUB","BAD"]}]`
+}
+
 fn win(edit book: Logbook, won: Job) {
   answer = solver.solve(won.tangle(), words.built_in)[0]
   for to in 0..4 { book.record(won, :plug(to, answer[to].word)) }

@@ -37,12 +37,17 @@ fn members(text: Str, names: [Text]) -> Map<Text, Text> {
 fn leading_moves(list: Str) -> List<Move> {
   var moves = List<Move>()
   var rest = list.trim().strip_prefix("[") else return []
-  while leading_value<Move>(rest, '}') is some((move, size)) {
+  while leading_move(rest) is some((move, size)) {
     moves.push(move)
     rest = rest[size..].trim().strip_prefix(",") else break
   }
 
   moves
+}
+
+// A move that holds nothing is saved as a string, and any other as an object.
+fn leading_move(text: Str) -> (Move, Int)? {
+  leading_value<Move>(text, if text.trim().starts_with("\"") { '"' } else { '}' })
 }
 
 // The value that the text begins with, and its size. `closer` is the last byte of any such value.

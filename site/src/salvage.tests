@@ -76,16 +76,20 @@ test "a salvaged game can be played when nothing can be saved" {
   expect tab.stored(:local, "logbook") == damaged_book
 }
 
-// Three jobs' moves, as the page saves them.
+// Some jobs' moves, as the page saves them. They're in the job board's order, which salvage
+// follows.
 const sample_jobs: List<(Text, List<Text>)> = [
   ("closet-1", [`{"plug":[0,"DAY"]}`, `{"trace":{"left":7}}`, `{"plug":[1,"FLY"]}`]),
+  ("closet-2", [`"cut_power"`, `{"plug_all":["BAT","WET","HUM","HIT"]}`]),
   ("closet-10", [`{"trace":{"right":{"panel":3,"place":0}}}`, `{"trace":{"left":0}}`]),
   ("office-1", [`{"trace":{"left":7}}`, `{"plug":[0,"CHEW"]}`, `{"plug":[1,"DEEP"]}`]),
+  ("office-2", [`"cut_power"`, `{"trace":{"left":0}}`, `"restore_power"`]),
 ]
 
 const unreadable_moves: List<Text> = [
   // These are JSON, but not moves.
   `{"bogus":1}`,
+  `"bogus"`,
   "null",
   "7",
   `{"plug":[4,"DAY"]}`,
@@ -98,6 +102,7 @@ const unreadable_moves: List<Text> = [
   `{"plug":[0,"DAY]}`,
   `{"trace":{"left":1x}}`,
   `{"trace":{"le`,
+  `"cut_pow`,
   "é",
   "]}",
 ]
