@@ -113,14 +113,16 @@ pub fn might_reach(game: Game, cable: Int, to: Panel) -> Bool {
     and hidden_count(game, game.tangle.letters[cable].panel, to) > 0
 }
 
-// Why the pencil's panel is still dark, unless that's only because its word isn't finished.
+// Why the pencil's panel is still dark, unless that's only because its word isn't finished, or the
+// power is off.
 pub fn find_fault(game: Game, pencil: Pencil) -> Fault? {
   claim if result is some(fault) { is_true(fault, game, pencil) }
 
-  // A whole word that won't light always gets a reason, and isn't said to fit unless it does.
+  // With the power on, a whole word that won't light always gets a reason. No word is said to fit
+  // unless it does.
   claim every word: Text {
     if game.lit[pencil.panel] is none and pencil.spells(game, pencil.panel, word) {
-      (result is not none or game.accepts(pencil.panel, word))
+      (result is not none or game.power == :off or game.accepts(pencil.panel, word))
         and if result is some(:unknown_word(_) | :dead_end(_)) { fits_bundles(game, pencil, word) }
     }
   }
@@ -149,8 +151,8 @@ pub fn find_fault(game: Game, pencil: Pencil) -> Fault? {
 
   if likely_links(game, pencil) is none { return :overfilled }
   word = try pencil.word(game, panel)
-  if game.accepts(panel, word) { return none }
-  if words.built_in.has(word) { :dead_end(word) } else { :unknown_word(word) }
+  if not words.built_in.has(word) { return :unknown_word(word) }
+  if game.power == :off or game.accepts(panel, word) { none } else { :dead_end(word) }
 }
 
 // Whether a word that has a bundle to this panel has this letter, on a cable that's still hidden.
@@ -191,6 +193,8 @@ pub fn needs(game: Game, to: Panel) -> Text {
     parts.push("{amount} from {game.tangle.left_word(from)}")
   }
 
+  // With the power off, such a panel stays dark.
+  if parts.is_empty() { return "Every cable to panel {to + 1} has been traced." }
   "Panel {to + 1} {if is_begun { "still needs" } else { "needs" }} {listed(parts)}."
 }
 
@@ -239,7 +243,8 @@ spec fn is_true(fault: Fault, game: Game, pencil: Pencil) -> Bool {
       }
     :overfilled => every patch: Patch { not could_hold(game, pencil, patch) }
     :unknown_word(word) => pencil.word(game, panel) == word and not words.built_in.has(word)
-    :dead_end(word) => pencil.word(game, panel) == word
+    :dead_end(word) => game.power != :off
+      and pencil.word(game, panel) == word
       and words.built_in.has(word)
       and every answer: Wiring { not game.allows(answer) or answer[panel].word != word }
   }

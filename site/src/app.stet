@@ -1,4 +1,5 @@
 import icons { Icon }
+import widgets/dialog
 import widgets/toasts
 import ./bench_view { Bench }
 import ./board_view { Board }
@@ -14,8 +15,11 @@ claim never uses Storage.set except [workbench.save_move, workbench.save_opened]
 claim never uses workbench.save_move except [workbench.play]
 
 // A trace is only bought by pressing one end of a cable.
-claim never uses workbench.play except [workbench.trace_cable, workbench.light_finished_panels]
+claim never uses workbench.play except [workbench.trace_cable, workbench.light_finished_panels, workbench.cut_power, workbench.restore_power]
 claim never uses workbench.trace_cable except [workbench.press_letter, workbench.press_socket]
+
+// Nobody gives up the bonus without being asked.
+claim before workbench.restore_power() { dialog.confirm returned true }
 
 view Page() {
   var shows_jobs = false
@@ -42,6 +46,7 @@ view Page() {
     if workbench.game.is_won() { <Receipt/> } else { <Bench/> }
     if @shows_jobs { <JobBoard on.close={@shows_jobs = false}/> }
     if @shows_help { <Help on.close={@shows_help = false}/> }
+    <dialog.ConfirmDialog/>
     <toasts.ToastList/>
   </main>
 }

@@ -1,6 +1,8 @@
 // The strip under the board, with a line of advice and the technician's tools.
 import icons { Icon }
+import widgets/dialog
 import ./advice
+import ./board_view { focus_cursor }
 import ./pay
 import ./tangle { panel_count }
 import ./workbench
@@ -9,6 +11,7 @@ pub view Bench() {
   <footer class="bench">
     <Advice/>
     <div class="tools">
+      <PowerSwitch/>
       <button on.click={workbench.erase()}><Icon name={icons.delete}/>"Erase"</button>
       <button class="probe" aria-pressed={workbench.is_probing} on.click={workbench.toggle_probe()}>
         <Icon name={icons.radar}/>
@@ -16,6 +19,41 @@ pub view Bench() {
       </button>
     </div>
   </footer>
+}
+
+view PowerSwitch() {
+  fn cut() {
+    workbench.cut_power()
+    focus_cursor()
+  }
+
+  if workbench.game.can_cut_power() {
+    <button class="power" on.click={cut()}>
+      <Icon name={icons.zap_off}/>
+      "Cut the power"
+    </button>
+  } else if workbench.game.is_unpowered() {
+    <button class="power" on.click={ask_to_restore()}>
+      <Icon name={icons.zap}/>
+      "Restore the power"
+    </button>
+  }
+}
+
+action ask_to_restore() {
+  skip if running
+
+  is_agreed = await dialog.confirm(
+    "Restore the power?",
+    detail: "You’ll give up the ${pay.power_off_bonus} bonus, and can’t cut the power in this job again.",
+    accept: "Restore it",
+    decline: "Keep it off",
+    is_destructive: true,
+  )
+  if is_agreed {
+    workbench.restore_power()
+    focus_cursor()
+  }
 }
 
 view Advice() {

@@ -14,6 +14,7 @@ pub view Board() {
   <div
     class="board"
     class.probing={workbench.is_probing}
+    class.unpowered={workbench.game.is_unpowered()}
     class.won={workbench.game.is_won()}
     class.narrow={screen.is_narrow}
     style.--width={@layout.width}

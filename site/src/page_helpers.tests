@@ -47,3 +47,40 @@ pub fn read_board(tab: BrowserTab) -> List<Text> {
 pub fn return_to_window(tab: BrowserTab) {
   if tab.count(css(".socket:focus")) == 1 { tab.fire_event(css(".socket:focus"), "focus") }
 }
+
+pub fn cut_power(tab: BrowserTab) { tab.press_in("Cut the power", "enter") }
+
+pub fn restore_power(tab: BrowserTab) {
+  tab.press_in("Restore the power", "enter")
+  tab.press_in("Restore it", "enter")
+}
+
+pub fn open_unpowered(id: Str) -> BrowserTab {
+  tab = open_tab("/?job={id}")
+  cut_power(tab)
+  tab
+}
+
+pub fn is_unpowered(tab: BrowserTab) -> Bool { tab.count(css(".board.unpowered")) == 1 }
+
+// Types each word from its panel's first socket. A dash leaves a panel alone.
+pub fn enter_words(tab: BrowserTab, words: Str) {
+  for panel, word in words.words().list() {
+    if word == "-" { continue }
+    press_socket(tab, panel + 1, 1)
+    type_word(tab, word)
+  }
+}
+
+pub fn read_panels(tab: BrowserTab) -> Text {
+  List.filled_by(4, index => read_panel(tab, index + 1)).join(" ")
+}
+
+pub fn lit_panels(tab: BrowserTab) -> List<Int> {
+  List.filled_by(4, index => index + 1).filter(number => is_lit(tab, number))
+}
+
+pub fn trace_socket(tab: BrowserTab, panel: Int, letter: Int) {
+  tab.press("/")
+  press_socket(tab, panel, letter)
+}

@@ -3,6 +3,7 @@ import ./jobs { Room }
 import ./tangle { panel_count }
 
 pub const trace_price = 10
+pub const power_off_bonus = 50
 
 // The fee would pay for tracing every cable, so nobody is ever stuck or in debt.
 pub fn fee(room: Room) -> Int { trace_price * panel_count * room.word_size }

@@ -152,9 +152,23 @@ pub spec fn Pencil.spells(self, game: Game, panel: Panel, word: Str) -> Bool {
     and every place in 0..word.size { @char_at(game, Socket { panel, place }) == word[place] }
 }
 
-// A move to try the word in each panel that's full. None of them is a trace, so guessing is free.
+// The four panels' words, if they're all full.
+pub fn Pencil.whole_guess(self, game: Game) -> [Text; panel_count]? {
+  [try @word(game, 0), try @word(game, 1), try @word(game, 2), try @word(game, 3)]
+}
+
+// A move to try the word in each panel that's full, and then all four together. The game's power
+// decides which kind counts. None of them is a trace, so guessing is free.
 pub fn Pencil.guesses(self, game: Game) -> List<Move> {
-  claim every move in result { move is :plug(panel, word) and @word(game, panel) == word }
+  claim every move in result {
+    (move is :plug(panel, word) and @word(game, panel) == word)
+      or (move is :plug_all(guess) and @whole_guess(game) == guess)
+  }
+
+  claim every guess: [Text; panel_count] {
+    if every panel: Panel { @spells(game, panel, guess[panel]) } { result.has(:plug_all(guess)) }
+  }
+
   claim every panel: Panel {
     every word: Text {
       if @spells(game, panel, word) { result.has(:plug(panel, word)) }
@@ -166,6 +180,7 @@ pub fn Pencil.guesses(self, game: Game) -> List<Move> {
     if @word(game, panel) is some(word) { moves.push(:plug(panel, word)) }
   }
 
+  if @whole_guess(game) is some(guess) { moves.push(:plug_all(guess)) }
   moves
 }
 

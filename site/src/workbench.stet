@@ -53,6 +53,9 @@ tested claim every panel in 0..panel_count {
   @pencil.word(@game, panel) is not some(word) or not @game.accepts(panel, word)
 }
 
+// Nor is a whole answer, with the power off.
+tested claim @pencil.whole_guess(@game) is not some(guess) or not @game.accepts_all(guess)
+
 // The saved traces may spell a word whose own move was never saved.
 task catch_up_at_start { catch_up() }
 
@@ -151,6 +154,19 @@ pub fn change_panel(step: Int) {
 
 pub fn change_place(step: Int) { @pencil.change_place(@game, step) }
 
+pub fn cut_power() {
+  put_down_probe()
+  play(:cut_power)
+}
+
+pub fn restore_power() {
+  claim light_finished_panels called
+
+  put_down_probe()
+  play(:restore_power)
+  catch_up()
+}
+
 pub fn dismiss_damage() { @shows_damage = false }
 
 fn put_down_probe() {
@@ -193,7 +209,7 @@ fn light_finished_panels() {
 
 fn play(move: Move) {
   // Nothing is charged for unless the probe is in the player's hand.
-  proved require move is :plug(_, _) or @is_probing
+  proved require move is not :trace(_) or @is_probing
   claim not logbook.would_count(old @game, move) or Logbook.record(_, old @job, move) called
 
   if logbook.would_count(@game, move) { save_move(@job, move) }
