@@ -31,7 +31,7 @@ spec fn is_begun(tangle: Tangle, words: [Text], wiring: [Patch]) -> Bool {
 }
 
 // Extends each partial wiring by each patch that needs none of its cables.
-fn join(partial: [Wiring], patches: [Patch]) -> List<Wiring> {
+pub fn join(partial: [Wiring], patches: [Patch]) -> List<Wiring> {
   claim every longer in result {
     longer.size > 0
       and partial.has(longer[..longer.size - 1])
