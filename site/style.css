@@ -12,6 +12,7 @@
   --lamp: #5cf2a5;
   --alarm: #ff8f8f;
   --probe: #ffd98a;
+  --caution: #ffb833;
   --font-label: ui-monospace, "SF Mono", "Cascadia Mono", Menlo, Consolas, "DejaVu Sans Mono", monospace;
 }
 

@@ -198,6 +198,9 @@ pub fn needs(game: Game, to: Panel) -> Text {
   "Panel {to + 1} {if is_begun { "still needs" } else { "needs" }} {listed(parts)}."
 }
 
+// Words such as "1, 3 and 4".
+pub fn numbers(panels: [Panel]) -> Text { listed(panels.map(panel => "{panel + 1}")) }
+
 fn listed(parts: [Text]) -> Text {
   if parts.size < 2 { return parts.join("") }
   "{parts[..parts.size - 1].join(", ")} and {parts[parts.size - 1]}"

@@ -71,6 +71,8 @@ view Advice() {
     } else if workbench.fault is some(fault) {
       <p class="fault">{advice.explain(fault, @game, @panel)}</p>
       <small>"Guessing is free. Try other letters, or another panel."</small>
+    } else if @game.is_unpowered() {
+      <UnpoweredAdvice/>
     } else {
       <p>{advice.needs(@game, @panel)}</p>
       <small>
@@ -79,4 +81,27 @@ view Advice() {
       </small>
     }
   </div>
+}
+
+view UnpoweredAdvice() {
+  live review = workbench.review
+  live panel = workbench.pencil.panel
+
+  if not @review.clash.is_empty() {
+    <p class="clash">"Panels {advice.numbers(@review.clash)} clash."</p>
+    <small>"Each word fits, but they can’t all have their own cables at once."</small>
+    return
+  }
+
+  if @review.fitting.has(@panel) {
+    <p>"The word in panel {@panel + 1} fits."</p>
+  } else {
+    <p>{advice.needs(workbench.game, @panel)}</p>
+  }
+
+  if @review.misfits.first() is some(misfit) {
+    <small>"The word in panel {misfit + 1} doesn’t fit. Choose that panel to see why."</small>
+  } else {
+    <small>"The power is off. Nothing lights until all four words are an answer."</small>
+  }
 }

@@ -87,6 +87,20 @@ view LeftLetter(cable: Int) {
 view RightPanel(panel: Panel) {
   live is_lit = workbench.game.lit[panel] is not none
   live is_chosen = workbench.pencil.panel == panel and not @is_lit
+  live fits = workbench.review.fitting.has(panel)
+  live is_misfit = workbench.review.misfits.has(panel)
+  live clashes = workbench.review.clash.has(panel)
+  live state = if @is_lit {
+    ", solved"
+  } else if @clashes {
+    ", fits, but clashes"
+  } else if @fits {
+    ", fits"
+  } else if @is_misfit {
+    ", doesn’t fit"
+  } else {
+    ""
+  }
 
   <Plate
     side={:right}
@@ -96,10 +110,16 @@ view RightPanel(panel: Panel) {
     class.lit={@is_lit}
     class.chosen={@is_chosen}
     class.faulty={@is_chosen and workbench.fault is not none}
-    aria-label="Panel {panel + 1}{if @is_lit { ", solved" } else { "" }}"
+    aria-label="Panel {panel + 1}{@state}"
   >
     <header>
-      <span class="lamp"></span>
+      if @fits {
+        <Icon class="verdict fits" name={icons.check}/>
+      } else if @is_misfit {
+        <Icon class="verdict misfit" name={icons.x}/>
+      } else {
+        <span class="lamp"></span>
+      }
       <span class="name">"{panel + 1}"</span>
       for from in 0..panel_count if workbench.tangle.bundles[from][panel] > 0 {
         <span class="share from-{from}">
@@ -114,6 +134,7 @@ view RightPanel(panel: Panel) {
         <RightLetter socket={Socket { panel, place }}/>
       }
     </div>
+    if @clashes { <span class="clash-tag">"clash"</span> }
   </Plate>
 }
 

@@ -1,15 +1,38 @@
 // What can be said of the player's own words while the power is off. It's all worked out from the
 // bundles, the traced cables and the word list, and never from the answers.
 import ./game { Game, Socket }
+import ./pencil { Pencil }
 import ./solver
 import ./tangle { Panel, Patch, Wiring, are_apart, fits_panel, panel_count }
 import ./words
 
 // The word in each panel, or none for a panel that isn't full or isn't being asked about.
-pub type Guess = [Text?; panel_count]
+type Guess = [Text?; panel_count]
+
+pub data Review {
+  // The full panels whose words fit, and those whose words don't.
+  fitting: List<Panel> = [],
+  misfits: List<Panel> = [],
+  clash: List<Panel> = [],
+}
+
+pub fn review(game: Game, pencil: Pencil) -> Review {
+  guess = pencilled_words(game, pencil)
+  var found = Review { clash: find_clash(game, guess) else [] }
+  for to in 0..panel_count {
+    word = guess[to] else continue
+    if fits(game, to, word) { found.fitting.push(to) } else { found.misfits.push(to) }
+  }
+
+  found
+}
+
+fn pencilled_words(game: Game, pencil: Pencil) -> Guess {
+  [pencil.word(game, 0), pencil.word(game, 1), pencil.word(game, 2), pencil.word(game, 3)]
+}
 
 // Whether the word is in the list, and can be wired into its panel within the bundles and traces.
-pub fn fits(game: Game, to: Panel, word: Str) -> Bool {
+fn fits(game: Game, to: Panel, word: Str) -> Bool {
   claim result == any patch: Patch { patch.word == word and suits(game, to, patch) }
 
   not ways_to_wire(game, to, word).is_empty()
@@ -44,7 +67,7 @@ fn keeps_traces(game: Game, to: Panel, patch: Patch) -> Bool {
 }
 
 // Every way to give all these words their own cables at once. A panel with no word gets no cables.
-pub fn wirings(game: Game, guess: Guess) -> List<Wiring> {
+fn wirings(game: Game, guess: Guess) -> List<Wiring> {
   claim every wiring in result { wiring.size == panel_count and wires(game, guess, wiring) }
   claim every wiring: Wiring {
     if wiring.size == panel_count and wires(game, guess, wiring) { result.has(wiring) }
@@ -88,7 +111,7 @@ const groups: List<List<Panel>> = [
 ]
 
 // The fewest panels whose words each fit, but can't all have their own cables at once.
-pub fn find_clash(game: Game, guess: Guess) -> List<Panel>? {
+fn find_clash(game: Game, guess: Guess) -> List<Panel>? {
   groups.first_where(group => clashes(game, guess, group))
 }
 

@@ -3,6 +3,7 @@ import json
 import router
 import storage
 import ./advice
+import ./fitting { Review }
 import ./game { End, Link, Socket }
 import ./jobs { Job }
 import ./logbook { Logbook, Move }
@@ -39,6 +40,7 @@ pub var just_traced: Link? = none
 
 pub live cursor = @pencil.cursor(@game)
 pub live fault = advice.find_fault(@game, @pencil)
+pub live review = if @game.is_unpowered() { fitting.review(@game, @pencil) } else { Review {} }
 pub live likely_links = advice.likely_links(@game, @pencil) else []
 
 // Once the job is done, these are the words that its other answers would have used.

@@ -13,6 +13,7 @@
 .advice p { margin: 0; font-size: 1.1rem; font-weight: 600 }
 .advice small { display: block; color: var(--dim-ink); font-size: 0.9rem }
 .advice .fault { color: var(--alarm) }
+.advice .clash { color: var(--caution) }
 
 .tools { display: flex; align-items: center; gap: 8px }
 .tools button { min-height: 44px }
@@ -23,6 +24,10 @@
   .advice p { font-size: 0.95rem; line-height: 1.3 }
   .advice small { font-size: 0.8rem; line-height: 1.3 }
   .tools button { flex: 1 }
+
+  /* Three tools share one row, so that the board keeps its place when the third goes. */
+  .tools:has(.power) { gap: 5px }
+  .tools:has(.power) button { flex: auto; gap: 4px; padding: 2px 7px; font-size: 0.8rem; line-height: 1.15; white-space: normal }
 }
 
 .probe { color: var(--probe); border-color: #ffd98a55; background: #ffd98a14 }

@@ -135,6 +135,38 @@
   animation: power-on 0.5s calc(var(--place) * 70ms) backwards;
 }
 
+/* With the power off, the board is taped off and seen by a work light. */
+.board.unpowered::before {
+  content: "";
+  position: absolute;
+  inset: -12px -10px -4px;
+  border-radius: 6px;
+  background:
+    repeating-linear-gradient(135deg, var(--caution) 0 9px, #16120a 9px 18px) top / 100% 5px no-repeat,
+    repeating-linear-gradient(135deg, var(--caution) 0 9px, #16120a 9px 18px) bottom / 100% 5px no-repeat,
+    #0a0805;
+}
+
+.board.unpowered.narrow::before { inset: -7px -4px -4px }
+.unpowered .panel { background: linear-gradient(#3a3122, #282116) }
+
+/* A tick or a cross takes the lamp's place. */
+.verdict { flex: none; width: 1.3em; height: 1.3em; margin-inline: -0.3em; stroke-width: 4 }
+.verdict.fits { color: var(--ink) }
+.verdict.misfit { color: var(--alarm) }
+
+.clash-tag {
+  position: absolute;
+  z-index: 1;
+  top: -0.9em;
+  left: 2.4em;
+  padding: 0.15em 0.45em;
+  border-radius: 0.3em;
+  color: #241a03;
+  background: var(--caution);
+  text-transform: uppercase;
+}
+
 @keyframes blink { 50% { opacity: 0 } }
 @keyframes shake { 25% { translate: -4px } 75% { translate: 4px } }
 @keyframes power-on { 0%, 40% { filter: brightness(0.35) } 20%, 60% { filter: brightness(1.4) } }

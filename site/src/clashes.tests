@@ -1,0 +1,63 @@
+// What the page says of the player's words while the power is off.
+import test_tabs { BrowserTab, css }
+import ./page_helpers {
+  advice_line, enter_words, lit_panels, open_unpowered, press_socket, read_panel, read_verdicts,
+  trace_socket, type_word,
+}
+
+with test_tabs
+
+test "a word that's in no answer is said to fit, just as a right one is" {
+  tab = open_unpowered("office-1")
+  type_word(tab, "chew")
+  said = tab.texts(css(".advice"))
+  expect advice_line(tab) == "The word in panel 1 fits." and read_verdicts(tab) == "+..."
+  type_word(tab, "phew")
+  expect read_panel(tab, 1) == "PHEW" and tab.texts(css(".advice")) == said
+  expect read_verdicts(tab) == "+..." and tab.count(css(".faulty")) == 0
+  expect tab.name_of(css("#panel-1")) == "Panel 1, fits"
+}
+
+test "a word that doesn't fit has its usual reason, and keeps its cross when it's left" {
+  tab = open_unpowered("office-1")
+  type_word(tab, "chef")
+  expect advice_line(tab).starts_with("Those letters don’t fit the bundles.")
+  expect read_verdicts(tab) == "x..."
+  type_word(tab, "hecw")
+  expect advice_line(tab) == "HECW fits the bundles, but it isn’t in the word list."
+  enter_words(tab, "- deep fern wild")
+  expect read_verdicts(tab) == "x+++" and tab.name_of(css("#panel-1")) == "Panel 1, doesn’t fit"
+  expect tab.is_visible("The word in panel 1 doesn’t fit. Choose that panel to see why.")
+}
+
+test "four words that are each in some answer may clash" {
+  tab = open_unpowered("closet-1")
+  enter_words(tab, "bad fly rub dab")
+  expect advice_line(tab) == "Panels 1 and 4 clash." and read_verdicts(tab) == "!++!"
+  expect lit_panels(tab) == [] and tab.name_of(css("#panel-4")) == "Panel 4, fits, but clashes"
+  enter_words(tab, "- - - day")
+  expect lit_panels(tab) == [1, 2, 3, 4] and read_verdicts(tab) == "...."
+}
+
+test "three words may clash though no two of them do" {
+  tab = open_unpowered("office-3")
+  enter_words(tab, "case - none")
+  expect advice_line(tab) == "The word in panel 3 fits." and read_verdicts(tab) == "+.+."
+  enter_words(tab, "- - - pile")
+  expect advice_line(tab) == "Panels 1, 3 and 4 clash." and read_verdicts(tab) == "!.!!"
+}
+
+test "the lowest clash is named, after a fault in the chosen panel or a message about tracing" {
+  tab = open_unpowered("office-1")
+  enter_words(tab, "phew deep fern")
+  expect advice_line(tab) == "Panels 1 and 2 clash."
+  enter_words(tab, "- - - z")
+  expect advice_line(tab) == "There’s no spare Z in the words that feed panel 4."
+  tab.press("/")
+  expect advice_line(tab).starts_with("Pick a letter")
+  press_socket(tab, 4, 1)
+  expect advice_line(tab) == "The W of WELD is the first letter of panel 4."
+  expect read_verdicts(tab) == "!!+."
+  tab.press("up")
+  expect advice_line(tab) == "Panels 1 and 2 clash."
+}
