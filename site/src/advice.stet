@@ -15,7 +15,7 @@ pub type Fault =
   | dead_end(word: Text)
 
 // One way for the cables to bring the letters that are in the pencil's panel, if there is one.
-pub fn likely_links(game: Game, pencil: Pencil) -> List<Link>? {
+pub fn likely_links(game: Game, pencil: Pencil, marked: [Link] = []) -> List<Link>? {
   // There's one whenever the panel could be filled around those letters.
   claim every patch: Patch {
     if could_hold(game, pencil, patch) { result is not none }
@@ -55,9 +55,13 @@ pub fn likely_links(game: Game, pencil: Pencil) -> List<Link>? {
     .filter(route => agrees_with_shown(game, route, sockets))
     .map(route => List.filled_by(route.size, at => Link { cable: route[at], socket: sockets[at] }))
 
-  // Where a letter is on the left twice, use the one that was tapped.
+  // Where a letter is on the left twice, use the one that was tapped, or else one that isn't
+  // marked.
   choices.min_by(
-    links => links.count(link => pencil.mark_at(game, link.socket)?.tapped != link.cable)
+    links => (
+      pencil.untapped_count(game, links),
+      links.count(link => marked.any(other => other.cable == link.cable)),
+    )
   )
 }
 

@@ -68,7 +68,13 @@ view LeftPanel(panel: Panel) {
 view LeftLetter(cable: Int) {
   live letter = workbench.tangle.letters[cable]
   live goes_to = workbench.game.link_at(:left(cable))?.socket.panel
+  live used_in = workbench.marked_links.first_where(link => link.cable == cable)?.socket.panel
   live name = "{Char(@letter.char)} of {workbench.tangle.left_word(@letter.panel)}"
+  live state = match (@goes_to, @used_in) {
+    (some(to), _) => ", goes to panel {to + 1}"
+    (none, some(to)) => ", pencilled in panel {to + 1}"
+    (none, none) => ""
+  }
 
   <button
     class="plain letter"
@@ -76,11 +82,15 @@ view LeftLetter(cable: Int) {
     class.offered={advice.might_reach(workbench.game, cable, workbench.pencil.panel)}
     class.taken={@goes_to is none and workbench.likely_links.any(link => link.cable == cable)}
     class.known={@goes_to is not none}
-    aria-label={if @goes_to is some(to) { "{@name}, goes to panel {to + 1}" } else { @name }}
+    aria-label="{@name}{@state}"
     on.click={workbench.press_letter(cable)}
   >
     "{Char(@letter.char)}"
-    if @goes_to is some(to) { <small>"{to + 1}"</small> }
+    if @goes_to is some(to) {
+      <small>"{to + 1}"</small>
+    } else if @used_in is some(to) {
+      <span class="used">"{to + 1}"</span>
+    }
   </button>
 }
 

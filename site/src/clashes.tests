@@ -61,3 +61,49 @@ test "the lowest clash is named, after a fault in the chosen panel or a message 
   tab.press("up")
   expect advice_line(tab) == "Panels 1 and 2 clash."
 }
+
+// For each letter on the left, the number of the panel that it's marked for, or a dot.
+fn read_marks(tab: BrowserTab) -> Text {
+  List.filled_by(16, cable => tab.texts(css("#letter-{cable} .used")).first() else ".").join("")
+}
+
+// Office 1's letters are RIND CHEF WELD WEEP.
+test "the letters that fitting words use are marked, until there's a clash" {
+  tab = open_unpowered("office-1")
+  enter_words(tab, "chew deep fern wil")
+
+  // Either E of WEEP could go to either panel.
+  expect read_marks(tab) is "3.3.1133.2.21122" | "3.3.1133.2.21212"
+  expect tab.is_visible("C of CHEF, pencilled in panel 1") and tab.count(css(".letter small")) == 0
+  enter_words(tab, "hecw")
+  expect read_marks(tab).starts_with("3.3...33.2.2.")
+  enter_words(tab, "phew")
+  expect read_marks(tab) == ".".repeat(16)
+}
+
+test "a traced letter keeps its own mark" {
+  tab = open_unpowered("office-1")
+  trace_socket(tab, 3, 1)
+  type_word(tab, "fern")
+  expect read_marks(tab) == "3.3...3........." and tab.texts(css("#letter-7 small")) == ["3"]
+}
+
+test "the marks follow the letters that were tapped, and a marked letter can still be tapped" {
+  tab = open_unpowered("office-1")
+  for cable in [4, 5, 14, 12] { tab.press_in(css("#letter-{cable}"), "enter") }
+  expect read_marks(tab) == "....11......1.1."
+  press_socket(tab, 2, 1)
+  tab.press_in(css("#letter-14"), "enter")
+  expect read_panel(tab, 2) == "E..." and tab.count(css("#letter-14.taken")) == 1
+}
+
+test "the chosen panel's letters are picked out where the marks have left room for them" {
+  tab = open_unpowered("office-1")
+  enter_words(tab, "chew dee")
+  expect tab.count(css(".taken")) == 3 and tab.count(css(".taken .used")) == 0
+  type_word(tab, "p")
+  for panel in 1..=2 {
+    press_socket(tab, panel, 1)
+    expect tab.texts(css(".taken .used")).join("") == "{panel}".repeat(4)
+  }
+}

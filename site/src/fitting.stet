@@ -1,6 +1,6 @@
 // What can be said of the player's own words while the power is off. It's all worked out from the
 // bundles, the traced cables and the word list, and never from the answers.
-import ./game { Game, Socket }
+import ./game { Game, Link, Socket }
 import ./pencil { Pencil }
 import ./solver
 import ./tangle { Panel, Patch, Wiring, are_apart, fits_panel, panel_count }
@@ -14,6 +14,8 @@ pub data Review {
   fitting: List<Panel> = [],
   misfits: List<Panel> = [],
   clash: List<Panel> = [],
+  // One way to wire all the words that fit, unless they clash.
+  wiring: Wiring = [],
 }
 
 pub fn review(game: Game, pencil: Pencil) -> Review {
@@ -24,7 +26,19 @@ pub fn review(game: Game, pencil: Pencil) -> Review {
     if fits(game, to, word) { found.fitting.push(to) } else { found.misfits.push(to) }
   }
 
+  // Where there's a choice of cables, use those that were tapped.
+  choices = wirings(game, only(guess, found.fitting))
+  found.wiring = choices.min_by(wiring => pencil.untapped_count(game, links_of(wiring))) else []
   found
+}
+
+pub fn links_of(wiring: Wiring) -> List<Link> {
+  var links = List<Link>()
+  for panel, patch in wiring {
+    for place, cable in patch.cables { links.push(Link { cable, socket: Socket { panel, place } }) }
+  }
+
+  links
 }
 
 fn pencilled_words(game: Game, pencil: Pencil) -> Guess {

@@ -1,6 +1,6 @@
 // The letters that the player has pencilled in on the right, and the cursor. None of this is
 // binding. A word only counts once the game has lit its panel.
-import ./game { Game, Socket }
+import ./game { Game, Link, Socket }
 import ./logbook { Move }
 import ./tangle { Panel, panel_count }
 
@@ -115,6 +115,11 @@ pub fn Pencil.cursor(self, game: Game) -> Socket? {
 pub fn Pencil.mark_at(self, game: Game, socket: Socket) -> Mark? {
   if game.char_at(socket) is not none { return none }
   @marks.get(socket)
+}
+
+// How many of these cables aren't the one that was tapped for their socket.
+pub fn Pencil.untapped_count(self, game: Game, links: [Link]) -> Int {
+  links.count(link => @mark_at(game, link.socket)?.tapped != link.cable)
 }
 
 pub fn Pencil.char_at(self, game: Game, socket: Socket) -> u8? {

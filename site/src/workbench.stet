@@ -41,7 +41,14 @@ pub var just_traced: Link? = none
 pub live cursor = @pencil.cursor(@game)
 pub live fault = advice.find_fault(@game, @pencil)
 pub live review = if @game.is_unpowered() { fitting.review(@game, @pencil) } else { Review {} }
-pub live likely_links = advice.likely_links(@game, @pencil) else []
+pub live marked_links = fitting.links_of(@review.wiring)
+
+// A word whose letters are marked on the left is shown with those same cables.
+pub live likely_links = if @marked_links.any(link => link.socket.panel == @pencil.panel) {
+  @marked_links.filter(link => link.socket.panel == @pencil.panel)
+} else {
+  advice.likely_links(@game, @pencil, marked: @marked_links) else []
+}
 
 // Once the job is done, these are the words that its other answers would have used.
 pub live other_words = if @game.is_won() {

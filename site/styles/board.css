@@ -93,6 +93,19 @@
 
 .narrow .letter small { top: 0.15em; right: 0.15em }
 
+/* A traced letter has a bare number at its top right. One that's only pencilled has a tab at its left. */
+.letter .used {
+  position: absolute;
+  top: -0.3em;
+  left: -0.15em;
+  padding: 0.1em 0.3em;
+  border-radius: 0.6em;
+  font-size: 0.44em;
+  color: #10151b;
+  background: #fff;
+  box-shadow: 0 0 0 1.5px #10151b;
+}
+
 .sends { margin-left: auto; font: 500 1em / 1 var(--font-sans) }
 
 .socket {
