@@ -1,5 +1,5 @@
 // Cutting the power, winning without it, and restoring it.
-import test_tabs { css, open_tab, wait }
+import test_tabs { css, open_blank_tab, wait }
 import ./page_helpers {
   advice_line, cut_power, enter_words, is_unpowered, lit_panels, open_office, open_unpowered,
   read_board, read_meter, read_panel, read_panels, restore_power, trace_socket, type_word,
@@ -81,4 +81,37 @@ test "a double click cuts the power, and doesn't go on to ask about restoring it
   tab = open_office()
   tab.double_click("Cut the power")
   expect is_unpowered(tab) and tab.count(css("dialog")) == 0
+}
+
+test "the power can be cut and restored by touch, on a small phone" {
+  set_time_limit(2m)
+
+  tab = open_blank_tab()
+  tab.add_touch_screen()
+  tab.visit("/?job=exchange-30")
+  tab.resize(360, 740)
+  wait(100ms)
+  for label in ["Cut the power", "Restore the power", "Restore it"] {
+    button = tab.bounding_box(label)
+    expect button.x >= 0.0
+      and button.x + button.width <= 360.0
+      and button.y + button.height <= 740.0
+    expect not tab.overflows_horizontally(css("html"))
+    expect is_unpowered(tab) == (label != "Cut the power")
+    tab.tap(label)
+    wait(1s)
+  }
+
+  expect not is_unpowered(tab) and tab.count(css(".power")) == 0
+}
+
+test "a long reason doesn't move the board while the power switch shows" {
+  set_time_limit(2m)
+
+  tab = open_office()
+  tab.resize(1280, 800)
+  wait(100ms)
+  before = tab.bounding_box(css(".board"))
+  type_word(tab, "chef")
+  expect tab.bounding_box(css(".board")) == before
 }

@@ -24,10 +24,19 @@
   .advice p { font-size: 0.95rem; line-height: 1.3 }
   .advice small { font-size: 0.8rem; line-height: 1.3 }
   .tools button { flex: 1 }
+}
 
-  /* Three tools share one row, so that the board keeps its place when the third goes. */
+/* The power switch leaves less room, and the board shouldn't move because of it. So two lines of
+   advice fit the bench, and the three tools stay in one row. */
+@media (width >= 700px) {
+  .bench:has(.power) { padding-block: 6px }
+  .bench:has(.power) .advice p { line-height: 1.15 }
+}
+
+@media (width < 1000px) {
   .tools:has(.power) { gap: 5px }
-  .tools:has(.power) button { flex: auto; gap: 4px; padding: 2px 7px; font-size: 0.8rem; line-height: 1.15; white-space: normal }
+  .tools:has(.power) button { flex: auto; padding-inline: 8px; font-size: 0.8rem }
+  .tools:has(.power) svg { display: none }
 }
 
 .probe { color: var(--probe); border-color: #ffd98a55; background: #ffd98a14 }

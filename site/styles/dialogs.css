@@ -1,6 +1,7 @@
 dialog { width: min(36rem, 100vw - 20px); max-width: none; color: var(--ink); background: #161d26 }
 dialog > header { display: flex; align-items: center; justify-content: space-between }
 dialog h2 { margin: 0; font: 700 1.15rem var(--font-label); text-transform: uppercase }
+dialog[role="alertdialog"] h2 { margin-bottom: 1rem }
 
 .tally { margin: 0 0 12px; color: var(--dim-ink) }
 .jobs { display: grid; grid-template-columns: repeat(8, 1fr); gap: 6px }
