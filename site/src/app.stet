@@ -6,7 +6,6 @@ import ./board_view { Board }
 import ./help_view { Help }
 import ./job_board_view { JobBoard }
 import ./keys
-import ./pay
 import ./receipt_view { Receipt }
 import ./workbench
 
@@ -65,7 +64,7 @@ view Meter() {
     <div><dt>"Traces"</dt><dd>"{@trace_count}"</dd></div>
     <div>
       <dt>"Pay"</dt>
-      <dd class="pay" key={@trace_count}>"${pay.earnings(workbench.job.room, @trace_count)}"</dd>
+      <dd class="pay" key={@trace_count}>"${workbench.earnings}"</dd>
     </div>
   </dl>
 }

@@ -49,12 +49,15 @@ view JobTile(job: Job, progress: Progress, on.pick) {
   live state = match progress {
     :untouched => ""
     :begun => ", begun"
-    :done(trace_count) => ", {pay.stars(trace_count).with_noun("star", "stars")}"
+    :done(trace_count, power) => {
+      stars = pay.stars(trace_count).with_noun("star", "stars")
+      if power == :off { ", {stars}, won with the power off" } else { ", {stars}" }
+    }
   }
 
   <button
     class="plain job"
-    class.done={progress is :done(_)}
+    class.done={progress is :done(_, _)}
     aria-label="{job.title()}{@state}"
     aria-current={job == workbench.job}
     on.click={on.pick()}
@@ -63,7 +66,10 @@ view JobTile(job: Job, progress: Progress, on.pick) {
     match progress {
       :untouched => {}
       :begun => <small>"begun"</small>
-      :done(trace_count) => <Stars count={pay.stars(trace_count)}/>
+      :done(trace_count, power) => {
+        <Stars count={pay.stars(trace_count)}/>
+        if power == :off { <small class="power-off">"power off"</small> }
+      }
     }
   </button>
 }

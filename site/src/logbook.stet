@@ -1,7 +1,7 @@
 // What's saved: the moves that were made on each job. A game is rebuilt by making them again, so
 // nothing that's saved can put it in a state that breaks its rules.
 import json { Json }
-import ./game { End, Game, has_words, traces_are_limited }
+import ./game { End, Game, Power, has_words, traces_are_limited }
 import ./jobs { Job, JobNumber, Room, jobs_in, jobs_per_room }
 import ./pay
 import ./tangle { Panel, Wiring, panel_count }
@@ -22,7 +22,7 @@ pub type Logbook { moves: Map<Text, List<Move>> = Map(), pub readonly last_job: 
 
 pub Logbook is Json
 
-pub type Progress = untouched | begun | done(trace_count: Int)
+pub type Progress = untouched | begun | done(trace_count: Int, power: Power)
 
 // A room on the job board. `jobs` has the progress of each of its jobs, in order.
 pub data Tally { jobs: List<Progress>, done: Int, earned: Int }
@@ -83,8 +83,9 @@ pub fn Logbook.game(self, job: Job) -> Game {
   claim played(job, @moves_of(job)) == result
   claim result.tangle == job.tangle()
 
-  // Whatever is saved, the pay is never below nothing or above the fee.
-  claim 0 <= pay.due(job.room, result.trace_count) <= pay.due(job.room, 0)
+  // Whatever is saved, the pay is never below nothing, or above the fee and any bonus.
+  claim 0 <= pay.due(job.room, result.trace_count, :uncut)
+  claim pay.due(job.room, result.trace_count, result.power) <= pay.due(job.room, 0, result.power)
 
   var game = unplayed(job)
   for at, move in @moves_of(job) {
@@ -118,34 +119,38 @@ pub fn Logbook.note_opened(edit self, job: Job) {
 
 // A saved move may no longer count, so this plays the moves rather than count them.
 pub fn Logbook.progress(self, job: Job) -> Progress {
-  // The board says that a job is done just when the job does, and with the same count of traces.
+  // The board says that a job is done just when the job does, and with the same traces and power.
   claim if @game(job) returns game {
-    if game.is_won() { result == :done(game.trace_count) } else { result is not :done(_) }
+    if game.is_won() {
+      result == :done(game.trace_count, game.power)
+    } else {
+      result is not :done(_, _)
+    }
   }
 
   claim (result == :untouched) == @moves_of(job).is_empty()
-  claim if result is :done(trace_count) { pay.due(job.room, trace_count) >= 0 }
+  claim if result is :done(trace_count, power) { pay.due(job.room, trace_count, power) >= 0 }
 
   if @moves_of(job).is_empty() { return :untouched }
   game = @game(job)
-  if game.is_won() { :done(game.trace_count) } else { :begun }
+  if game.is_won() { :done(game.trace_count, game.power) } else { :begun }
 }
 
 // The first job after this one that isn't done, going round all the rooms.
 pub fn Logbook.next_job(self, current: Job) -> Job? {
-  claim if result is some(next) { @progress(next) is not :done(_) }
+  claim if result is some(next) { @progress(next) is not :done(_, _) }
 
   all = Room.all.flat_map(room => jobs_in(room))
   at = try all.find(current)
-  (all[at + 1..] + all[..at]).first_where(job => @progress(job) is not :done(_))
+  (all[at + 1..] + all[..at]).first_where(job => @progress(job) is not :done(_, _))
 }
 
 pub fn Logbook.tally(self, room: Room) -> Tally {
   claim result.jobs.size == jobs_per_room
   claim every number: JobNumber { result.jobs[number - 1] == @progress(Job { room, number }) }
-  claim result.done == result.jobs.count(progress => progress is :done(_))
+  claim result.done == result.jobs.count(progress => progress is :done(_, _))
   claim result.earned == result.jobs.sum(progress => match progress {
-    :done(trace_count) => pay.due(room, trace_count)
+    :done(trace_count, power) => pay.due(room, trace_count, power)
     else => 0
   })
 
@@ -155,9 +160,9 @@ pub fn Logbook.tally(self, room: Room) -> Tally {
   for job in jobs_in(room) {
     progress = @progress(job)
     tally.jobs.push(progress)
-    :done(trace_count) = progress else continue
+    :done(trace_count, power) = progress else continue
     tally.done += 1
-    tally.earned += pay.earnings(room, trace_count)
+    tally.earned += pay.earnings(room, trace_count, power)
   }
 
   tally
@@ -181,6 +186,23 @@ proof fn more_moves_follow(job: Job, moves: [Move], count: Int) {
   }
 
   if count < moves.size { more_moves_follow(job, moves[..moves.size - 1], count) }
+}
+
+// However many moves are added, a job that's won or restored never gains or loses the bonus. And
+// a job only has it if, at each earlier point, no panel was lit or it had already been won with the
+// power off.
+pub proof fn bonus_is_earned_once(earlier: Logbook, later: Logbook, job: Job) {
+  require later.extends(earlier)
+  claim if earlier.game(job) returns before {
+    if later.game(job) returns now {
+      (if before.is_won() or before.power == :restored { now.power == before.power })
+        and if now.power == :off {
+          (every word in before.lit { word is none }) or (before.is_won() and before.power == :off)
+        }
+    }
+  }
+
+  nothing_is_taken_back(earlier, later, job)
 }
 
 // Whatever has been saved, with the power on, any answer that agrees with what the job shows wins

@@ -21,7 +21,7 @@ test "only moves that count are recorded, and a job is done at its fourth word" 
   expect game.lit == ["DAY", "FLY", "RUB", none] and game.trace_count == 1
 
   for word in ["DAB", "BAD"] { book.record(job, :plug(3, word)) }
-  expect book.progress(job) == :done(1) and book.game(job).lit[3] == "DAB"
+  expect book.progress(job) == :done(1, :uncut) and book.game(job).lit[3] == "DAB"
   expect book.progress(Job { room: :closet, number: 2 }) == :untouched
 }
 
@@ -40,7 +40,7 @@ test "with the power off, no word is recorded until four of them win" {
   expect book.progress(job) == :begun
   book.record(job, :plug_all(["DAY", "FLY", "RUB", "BAD"]))
   book.record(job, :restore_power)
-  expect book.game(job).is_won()
+  expect book.progress(job) == :done(0, :off) and book.tally(:closet).earned == 170
   expect json.encode(book.moves_of(job)) == `["cut_power",{"plug_all":["DAY","FLY","RUB","BAD"]}]`
 }
 

@@ -2,6 +2,7 @@
 import browser
 import icons { Icon }
 import widgets/toasts
+import ./game { Game }
 import ./pay
 import ./workbench
 
@@ -13,15 +14,13 @@ pub view Receipt() {
   <footer class="bench receipt">
     <Stars count={pay.stars(@trace_count)}/>
     <div class="advice" role="status">
-      <p>
-        "Untangled with {traces(@trace_count)}. You earned ${pay.earnings(workbench.job.room, @trace_count)}."
-      </p>
+      <p>"Untangled with {describe_win(workbench.game)}. You earned ${workbench.earnings}."</p>
       <small>{describe_other_words(workbench.other_words)}</small>
     </div>
     <div class="tools">
       <button on.click={share()}><Icon name={icons.link}/>"Challenge a friend"</button>
       if workbench.book.next_job(workbench.job) is some(next) {
-        <button class="primary" on.click={workbench.open(next)}>
+        <button class="primary" on.click={workbench.open_next(next)}>
           "Next job"<Icon name={icons.arrow_right}/>
         </button>
       }
@@ -35,8 +34,10 @@ pub view Stars(count: Int) {
   </span>
 }
 
-fn traces(count: Int) -> Text {
-  if count == 0 { "no traces" } else { count.with_noun("trace", "traces") }
+fn describe_win(game: Game) -> Text {
+  count = game.trace_count
+  traces = if count == 0 { "no traces" } else { count.with_noun("trace", "traces") }
+  if game.power == :off { "the power off and {traces}" } else { traces }
 }
 
 fn describe_other_words(words: [Text]) -> Text {
@@ -55,7 +56,7 @@ action share() {
   skip if running
 
   link = "{window.location.origin}{window.location.pathname}?job={workbench.job.id()}"
-  boast = "I untangled {workbench.job.title()} in the Tangled Patch Room with {traces(workbench.game.trace_count)}."
+  boast = "I untangled {workbench.job.title()} in the Tangled Patch Room with {describe_win(workbench.game)}."
   if await Clipboard.write("{boast} Your turn: {link}") {
     toasts.show("Copied your result, with a link to this job.", kind: :success)
   } else {

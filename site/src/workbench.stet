@@ -7,6 +7,7 @@ import ./fitting { Review }
 import ./game { End, Link, Socket }
 import ./jobs { Job }
 import ./logbook { Logbook, Move }
+import ./pay
 import ./pencil { Mark, Pencil }
 import ./salvage
 import ./tangle { panel_count }
@@ -29,6 +30,8 @@ pub live book = @saved.value
 pub var job = first_job()
 pub live tangle = @job.tangle()
 pub live game = @book.game(@job)
+
+pub live earnings = pay.earnings(@job.room, @game.trace_count, @game.power)
 
 pub var pencil = Pencil.for_game(@game)
 
@@ -83,6 +86,13 @@ pub fn open(next: Job) {
   save_opened(next)
   router.replace("?job={next.id()}")
   catch_up()
+}
+
+// Someone who has just won with the power off carries on that way.
+pub fn open_next(next: Job) {
+  was_power_off = @game.power == :off
+  open(next)
+  if was_power_off { cut_power() }
 }
 
 pub fn select(socket: Socket) {

@@ -22,6 +22,8 @@ dialog[role="alertdialog"] h2 { margin-bottom: 1rem }
 .job.done { color: var(--lamp); background: #14302a }
 .job[aria-current="true"] { box-shadow: inset 0 0 0 2px var(--ink) }
 .job small { font: 0.7rem / 1 var(--font-sans); color: var(--dim-ink) }
+.job .power-off { font-size: 0.65rem; color: var(--caution); white-space: nowrap }
+.job:has(.power-off) { gap: 2px }
 .job .stars { font-size: 0.7rem }
 
 @media (width < 700px) {
