@@ -10,7 +10,7 @@ import ./receipt_view { Receipt }
 import ./workbench
 
 // No handler goes around the logbook's rules, or records a move without `play`'s.
-claim never uses Storage.set except [workbench.save_move, workbench.save_opened]
+claim never uses Storage.set except [workbench.save_move, workbench.save_opened, workbench.save_letters]
 claim never uses workbench.save_move except [workbench.play]
 
 // A trace is only bought by pressing one end of a cable.

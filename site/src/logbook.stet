@@ -15,12 +15,17 @@ pub type Move =
 
 Move is Json
 
-// Both fields know a job by its id.
-pub type Logbook { moves: Map<Text, List<Move>> = Map(), pub readonly last_job: Text = "" }
+// Each field knows a job by its id.
+pub type Logbook {
+  moves: Map<Text, List<Move>> = Map(),
+  pub readonly last_job: Text = "",
+  // The letters that were last pencilled in with the power off. They aren't binding, as moves are.
+  pencilled: Map<Text, Text> = Map(),
+}
   // A move is never changed or removed once it's been recorded.
   claim every method { @extends(old self) }
 
-pub Logbook is Json
+pub Logbook is Json { omits_defaults = true }
 
 pub type Progress = untouched | begun | done(trace_count: Int, power: Power)
 
@@ -29,8 +34,8 @@ pub data Tally { jobs: List<Progress>, done: Int, earned: Int }
 
 pub fn Logbook.new() -> Logbook { Logbook {} }
 
-pub fn Logbook.restored(take moves: Map<Text, List<Move>>, last_job: Str) -> Logbook {
-  Logbook { moves, last_job }
+pub fn Logbook.restored(take moves: Map<Text, List<Move>>, last_job: Str, take pencilled: Map<Text, Text>) -> Logbook {
+  Logbook { moves, last_job, pencilled }
 }
 
 fn Logbook.moves_of(self, job: Job) -> [Move] { @moves.get(job.id()) else [] }
@@ -115,6 +120,16 @@ pub fn Logbook.note_opened(edit self, job: Job) {
   claim identical(@moves, old @moves)
 
   @last_job = job.id()
+}
+
+pub fn Logbook.letters_of(self, job: Job) -> Str { @pencilled.get(job.id()) else "" }
+
+pub fn Logbook.note_letters(edit self, job: Job, letters: Str) {
+  claim identical(@moves, old @moves) and @letters_of(job) == letters
+  claim every other: Job { other == job or @letters_of(other) == (old self).letters_of(other) }
+
+  @last_job = job.id()
+  @pencilled[job.id()] = letters
 }
 
 // A saved move may no longer count, so this plays the moves rather than count them.

@@ -20,6 +20,32 @@ pub type Pencil {
 
 pub fn Pencil.new() -> Pencil { Pencil {} }
 
+// The pencilled letters as they're saved: one for each socket in turn, with a dot for a blank.
+pub fn Pencil.letters(self, game: Game) -> Text {
+  all_sockets(game).map(socket => "{Char(@marks.get(socket)?.char else '.')}").join("")
+}
+
+// Takes up saved letters in place of its own. The cursor stays where it is.
+pub fn Pencil.load(edit self, game: Game, letters: Str) {
+  for at, socket in all_sockets(game) {
+    char = letters.bytes.get(at) else '.'
+    if char is not 'A'..='Z' {
+      _ = @marks.swap_remove(socket)
+    } else if @marks.get(socket)?.char != char {
+      @marks[socket] = Mark { char }
+    }
+  }
+}
+
+fn all_sockets(game: Game) -> List<Socket> {
+  var sockets = List<Socket>()
+  for panel in 0..panel_count {
+    for place in 0..game.tangle.socket_count(panel) { sockets.push(Socket { panel, place }) }
+  }
+
+  sockets
+}
+
 // It starts on the first panel that's dark.
 pub fn Pencil.for_game(game: Game) -> Pencil {
   Pencil { panel: game.lit.find_where(word => word is none) else 0 }

@@ -7,7 +7,7 @@ import ./logbook { Logbook, Move }
 // different game, and might show other cables than they did.
 pub fn read(text: Str) -> Logbook? {
   if json.try_decode<Logbook>(text) is some(whole) { return whole }
-  fields = members(text, ["moves", "last_job"])
+  fields = members(text, ["moves", "last_job", "pencilled"])
   ids = Room.all.flat_map(room => jobs_in(room)).map(job => job.id())
   var moves = Map<Text, List<Move>>()
   for id, list in members(fields.get("moves") else "", ids) {
@@ -15,8 +15,13 @@ pub fn read(text: Str) -> Logbook? {
     if not readable.is_empty() { moves[id] = readable }
   }
 
+  var pencilled = Map<Text, Text>()
+  for id, value in members(fields.get("pencilled") else "", ids) {
+    if leading_value<Text>(value, '"') is some((letters, _)) { pencilled[id] = letters }
+  }
+
   last_job = leading_value<Text>(fields.get("last_job") else "", '"')
-  Logbook.restored(moves, if last_job is some((id, _)) { id } else { "" })
+  Logbook.restored(moves, if last_job is some((id, _)) { id } else { "" }, pencilled)
 }
 
 // The text of each of an object's values. If the object isn't JSON, these names are searched for,

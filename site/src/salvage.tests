@@ -137,3 +137,21 @@ test "whichever move is unreadable, the next save has all but that job's moves f
   expect tab.stored(:local, "logbook.unread") == book_text(damaged)
   expect was_told == (arrival != :unheard) and shows_notice(tab)
 }
+
+const unpowered_book = `{"moves":{"office-1":["cut_power"],"office-2":["cut_power"]},"last_job":"office-1","pencilled":{"office-2":"SL..............","office-1":"CHEWDE.........."}}`
+
+test "damage elsewhere leaves a job its power off and its letters" {
+  (whole, damaged) = each(
+    (`"SL.............."`, "7"),
+    (`"SL.............."`, `"SL`),
+    (`"office-2":["cut_power"]`, `"office-2":[cut]`),
+  )
+  tab = open_with(unpowered_book.replace(whole, damaged))
+  expect shows_notice(tab) and read_meter(tab) == ["0", "$210"]
+  expect read_panel(tab, 1) == "CHEW" and read_panel(tab, 2) == "DE.." and not is_lit(tab, 1)
+}
+
+test "a saved letter that couldn't have been typed is a blank" {
+  tab = open_with(unpowered_book.replace("CHEWDE..........", each("Cé7DE", "C<.wDE..........XYZ")))
+  expect read_panel(tab, 1) == "C..." and read_panel(tab, 2) == "DE.."
+}

@@ -115,6 +115,7 @@ pub fn write(mark: Mark) {
 
   if @game.is_won() { return }
   @pencil.write(@game, mark)
+  keep_letters()
   light_finished_panels()
   @pencil.leave_lit_panel(@game, was_typing: true)
   put_down_probe()
@@ -158,11 +159,13 @@ pub fn erase() {
 
   put_down_probe()
   @pencil.erase(@game)
+  keep_letters()
 }
 
 pub fn cancel() {
   @pencil.interrupt()
   if not @is_probing { @pencil.clear() }
+  keep_letters()
   put_down_probe()
 }
 
@@ -176,6 +179,7 @@ pub fn change_place(step: Int) { @pencil.change_place(@game, step) }
 pub fn cut_power() {
   put_down_probe()
   play(:cut_power)
+  keep_letters()
 }
 
 pub fn restore_power() {
@@ -211,10 +215,12 @@ fn follow_other_tab() {
   catch_up()
 }
 
-// A trace, or a move in another tab, may have completed a word or lit the chosen panel.
+// A trace, or a move in another tab, may have completed a word or lit the chosen panel. With the
+// power off, the letters that were saved last are the job's, whichever tab saved them.
 fn catch_up() {
   claim light_finished_panels called
 
+  if @game.is_unpowered() { @pencil.load(@game, @book.letters_of(@job)) }
   light_finished_panels()
   @pencil.leave_lit_panel(@game, was_typing: false)
   if @game.is_won() { put_down_probe() }
@@ -234,7 +240,17 @@ fn play(move: Move) {
   if logbook.would_count(@game, move) { save_move(@job, move) }
 }
 
-// These two are all that can save, and each does it by one of the logbook's methods.
+fn keep_letters() {
+  if not @game.is_unpowered() { return }
+  letters = @pencil.letters(@game)
+  if letters == @book.letters_of(@job) { return }
+  save_letters(@job, letters)
+
+  // On its way, the save may have heard of another tab's letters, which these have now replaced.
+  @pencil.load(@game, letters)
+}
+
+// These three are all that can save, and each does it by one of the logbook's methods.
 fn save_move(played: Job, move: Move) {
   keep_damage_aside()
   @saved.change(book => book.record(played, move))
@@ -243,6 +259,11 @@ fn save_move(played: Job, move: Move) {
 fn save_opened(opened: Job) {
   keep_damage_aside()
   @saved.change(book => book.note_opened(opened))
+}
+
+fn save_letters(worked: Job, letters: Str) {
+  keep_damage_aside()
+  @saved.change(book => book.note_letters(worked, letters))
 }
 
 // The slot only does this for text that gives it no value, and salvage always gives it one.
