@@ -49,13 +49,17 @@ def states_are_visible(tab, theme):
 def whole_board_is_kept(tab):
     """Whatever the ordinary board shows, and however it's drawn, each theme shows too."""
     scenes = {"typing": "chewde", "fault": "chewpeed", "probe": "ch/", "won": "chewdeepfernwild"}
-    for scene, keys in scenes.items():
+    unpowered_scenes = {"marks": "chew↓dede", "clash": "phew↓deep"}
+    for scene, keys in (scenes | unpowered_scenes).items():
         pictures = {}
         for theme in (None, *THEMES):
             tab.start("office-1", theme)
             tab.type("/")
             tab.click("#letter-7")
-            tab.type(keys)
+            if scene in unpowered_scenes:
+                tab.click(".power")
+                tab.wait_for("document.querySelector('.unpowered') !== null")
+            tab.type("ArrowDown" if key == "↓" else key for key in keys)
             pictures[theme] = tab.picture(f"contrast-{theme or 'off'}-{scene}")
         for theme in THEMES:
             if share := changed_share(pictures[None], pictures[theme], tab.box(".board")):

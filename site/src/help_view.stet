@@ -36,6 +36,13 @@ pub view Help(on.close) {
         <strong>"Any answer counts,"</strong>
         " as long as its words are in the list, and it fits the bundles and the cables you’ve seen."
       </li>
+      <li>
+        <strong>"Cut the power for ${pay.power_off_bonus} more,"</strong>
+        " before any panel has lit. Then nothing lights until all four words are an answer."
+        " A tick only means that a word is in the list and fits its bundles and traces, and the letters"
+        " that it uses get its panel’s number. Words clash if they can’t all have their own cables at once."
+        " You can restore the power, but that gives up the bonus for good."
+      </li>
     </ul>
     <details>
       <summary>"Keys"</summary>

@@ -14,3 +14,16 @@ test "the help gives the price of a trace, the new-word rule and the keys, and p
   type_word(tab, "ch")
   expect read_panel(tab, 1) == "CH.."
 }
+
+test "the help explains working with the power off" {
+  tab = open_office()
+  tab.click("How to play")
+  for words in [
+    "Cut the power for $50 more",
+    "all four words",
+    "Words clash if",
+    "restore the power",
+  ] {
+    expect tab.has_text(css("dialog"), words)
+  }
+}
