@@ -131,6 +131,13 @@ pub fn find_fault(game: Game, pencil: Pencil) -> Fault? {
     }
   }
 
+  // With the power off, a whole word has a fault just when it doesn't fit, be it right or wrong.
+  claim every word: Text {
+    if game.is_unpowered() and pencil.spells(game, pencil.panel, word) {
+      (result is none) == (words.built_in.has(word) and fits_bundles(game, pencil, word))
+    }
+  }
+
   // No fault is ever found with a right word, or with any of its letters in their places.
   claim every answer: Wiring {
     if game.allows(answer) and is_pencilled_from(game, pencil, answer[pencil.panel].word) {

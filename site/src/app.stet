@@ -10,11 +10,22 @@ import ./receipt_view { Receipt }
 import ./workbench
 
 // No handler goes around the logbook's rules, or records a move without `play`'s.
-claim never uses Storage.set except [workbench.save_move, workbench.save_opened, workbench.save_letters]
+claim never uses Storage.set except [
+  workbench.save_move,
+  workbench.save_opened,
+  workbench.save_letters,
+]
+
 claim never uses workbench.save_move except [workbench.play]
 
 // A trace is only bought by pressing one end of a cable.
-claim never uses workbench.play except [workbench.trace_cable, workbench.light_finished_panels, workbench.cut_power, workbench.restore_power]
+claim never uses workbench.play except [
+  workbench.trace_cable,
+  workbench.light_finished_panels,
+  workbench.cut_power,
+  workbench.restore_power,
+]
+
 claim never uses workbench.trace_cable except [workbench.press_letter, workbench.press_socket]
 
 // Nobody gives up the bonus without being asked.

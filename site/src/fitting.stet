@@ -1,10 +1,13 @@
 // What can be said of the player's own words while the power is off. It's all worked out from the
 // bundles, the traced cables and the word list, and never from the answers.
-import ./game { Game, Link, Socket }
+import ./game { Game, Link, Socket, has_words, sockets_are_sound }
+import ./letters_kept { counted_by_panel }
 import ./pencil { Pencil }
 import ./solver
-import ./tangle { Panel, Patch, Wiring, are_apart, fits_panel, panel_count }
+import ./tangle { Panel, Patch, Wiring, are_apart, fits_panel, is_answer, panel_count }
 import ./words
+
+part proofs/fitting
 
 // The word in each panel, or none for a panel that isn't full or isn't being asked about.
 type Guess = [Text?; panel_count]
@@ -19,18 +22,48 @@ pub data Review {
 }
 
 pub fn review(game: Game, pencil: Pencil) -> Review {
-  guess = pencilled_words(game, pencil)
-  var found = Review { clash: find_clash(game, guess) else [] }
-  for to in 0..panel_count {
-    word = guess[to] else continue
-    if fits(game, to, word) { found.fitting.push(to) } else { found.misfits.push(to) }
+  claim never uses Game.accepts
+  claim never uses Game.accepts_all
+  claim never uses Game.possible_words
+
+  spec pencilled = pencilled_words(game, pencil)
+
+  // Each full panel is said to fit or not to, and truly.
+  claim every to: Panel {
+    result.fitting.has(to) == has_fitting_word(game, pencilled, to)
+      and result.misfits.has(to) == (pencilled[to] is not none and not result.fitting.has(to))
   }
 
+  // A clash is true, and no other has fewer panels, or as many and lower ones.
+  claim result.clash.is_empty() or is_clash(game, pencilled, result.clash)
+  claim every other: List<Panel> {
+    if is_ascending(other) and is_clash(game, pencilled, other) {
+      not result.clash.is_empty() and comes_first(result.clash, other)
+    }
+  }
+
+  // While nothing clashes, one wiring suits all the words that fit.
+  claim if result.clash.is_empty() {
+    wires_group(game, pencilled, result.fitting, result.wiring)
+  } else {
+    result.wiring.is_empty()
+  }
+
+  guess = pencilled_words(game, pencil)
+  fitting = all_panels.filter(to => fits(game, guess, to))
+  misfits = all_panels.filter(to => guess[to] is not none and not fitting.has(to))
+  if find_clash(game, guess) is some(clash) { return Review { fitting, misfits, clash } }
+
   // Where there's a choice of cables, use those that were tapped.
-  choices = wirings(game, only(guess, found.fitting))
-  found.wiring = choices.min_by(wiring => pencil.untapped_count(game, links_of(wiring))) else []
-  found
+  prove is_ascending(fitting) and not is_clash(game, guess, fitting)
+  choices = group_wirings(game, guess, fitting)
+  prove not choices.is_empty()
+  wiring = choices.min_by(wiring => pencil.untapped_count(game, links_of(wiring)))
+    else panic("words that don't clash can be wired")
+  Review { fitting, misfits, wiring }
 }
+
+const all_panels: List<Panel> = [0, 1, 2, 3]
 
 pub fn links_of(wiring: Wiring) -> List<Link> {
   var links = List<Link>()
@@ -45,21 +78,10 @@ fn pencilled_words(game: Game, pencil: Pencil) -> Guess {
   [pencil.word(game, 0), pencil.word(game, 1), pencil.word(game, 2), pencil.word(game, 3)]
 }
 
-// Whether the word is in the list, and can be wired into its panel within the bundles and traces.
-fn fits(game: Game, to: Panel, word: Str) -> Bool {
-  claim result == any patch: Patch { patch.word == word and suits(game, to, patch) }
+fn fits(game: Game, guess: Guess, to: Panel) -> Bool {
+  claim result == has_fitting_word(game, guess, to)
 
-  not ways_to_wire(game, to, word).is_empty()
-}
-
-pub spec fn suits(game: Game, to: Panel, patch: Patch) -> Bool {
-  words.built_in.has(patch.word)
-    and fits_panel(game.tangle, to, patch)
-    and every place in 0..patch.cables.size {
-      every known in game.shown {
-        (known.cable == patch.cables[place]) == (known.socket == Socket { panel: to, place })
-      }
-    }
+  guess[to] is some(word) and not ways_to_wire(game, to, word).is_empty()
 }
 
 fn ways_to_wire(game: Game, to: Panel, word: Str) -> List<Patch> {
@@ -69,51 +91,21 @@ fn ways_to_wire(game: Game, to: Panel, word: Str) -> List<Patch> {
   }
 
   if not words.built_in.has(word) { return [] }
-  solver.patches_for(game.tangle, to, word).filter(patch => keeps_traces(game, to, patch))
+  patches = solver.patches_for(game.tangle, to, word)
+  prove every patch: Patch {
+    if patch.word == word and suits(game, to, patch) { patches.has(patch) }
+  }
+
+  patches.filter(patch => keeps_traces(game, to, patch))
 }
 
 fn keeps_traces(game: Game, to: Panel, patch: Patch) -> Bool {
+  claim result == agrees_with_traces(game, to, patch)
+
   every place in 0..patch.cables.size {
-    game.shown.all(
-      known => (known.cable == patch.cables[place]) == (known.socket == Socket { panel: to, place })
-    )
-  }
-}
-
-// Every way to give all these words their own cables at once. A panel with no word gets no cables.
-fn wirings(game: Game, guess: Guess) -> List<Wiring> {
-  claim every wiring in result { wiring.size == panel_count and wires(game, guess, wiring) }
-  claim every wiring: Wiring {
-    if wiring.size == panel_count and wires(game, guess, wiring) { result.has(wiring) }
-  }
-
-  var partial: List<Wiring> = [[]]
-  for to in 0..panel_count {
-    invariant every wiring in partial { wiring.size == to and wires(game, guess, wiring) }
-    invariant every wiring: Wiring {
-      if wiring.size == panel_count and wires(game, guess, wiring) { partial.has(wiring[..to]) }
-    }
-
-    ways: List<Patch> = if guess[to] is some(word) {
-      ways_to_wire(game, to, word)
-    } else {
-      [Patch { word: "", cables: [] }]
-    }
-
-    partial = solver.join(partial, ways)
-  }
-
-  partial
-}
-
-// Whether each patch suits the word in its panel, and shares no cable with another.
-spec fn wires(game: Game, guess: Guess, wiring: [Patch]) -> Bool {
-  wiring.size <= panel_count and every to in 0..wiring.size {
-    (if guess[to] is some(word) {
-      wiring[to].word == word and suits(game, to, wiring[to])
-    } else {
-      wiring[to].word.is_empty() and wiring[to].cables.is_empty()
-    }) and every above in 0..to { are_apart(wiring[above], wiring[to]) }
+    game.shown.all(known => {
+      (known.cable == patch.cables[place]) == (known.socket == Socket { panel: to, place })
+    })
   }
 }
 
@@ -124,18 +116,119 @@ const groups: List<List<Panel>> = [
   [0, 1, 2, 3],
 ]
 
-// The fewest panels whose words each fit, but can't all have their own cables at once.
 fn find_clash(game: Game, guess: Guess) -> List<Panel>? {
-  groups.first_where(group => clashes(game, guess, group))
+  claim if result is some(group) { not group.is_empty() and is_clash(game, guess, group) }
+  claim every other: List<Panel> {
+    if is_ascending(other) and is_clash(game, guess, other) {
+      result is some(group) and comes_first(group, other)
+    }
+  }
+
+  prove every other: List<Panel> {
+    if is_ascending(other) and is_clash(game, guess, other) { groups.has(other) }
+  } by {
+    one_word_never_clashes(game, guess, other)
+    is_among_groups(other)
+  }
+
+  proof groups_are_in_order()
+  for group in groups {
+    if clashes(game, guess, group) { return group }
+  }
+
+  none
 }
 
 fn clashes(game: Game, guess: Guess, group: [Panel]) -> Bool {
-  group.all(to => guess[to] is some(word) and fits(game, to, word))
-    and wirings(game, only(guess, group)).is_empty()
+  claim result == is_clash(game, guess, group)
+
+  for to in group {
+    if not fits(game, guess, to) { return false }
+  }
+
+  group_wirings(game, guess, group).is_empty()
 }
 
-fn only(guess: Guess, group: [Panel]) -> Guess {
-  var kept: Guess = [none, none, none, none]
-  for to in group { kept[to] = guess[to] }
-  kept
+// Every way to give the group's words their own cables at once. Other panels get no cables.
+fn group_wirings(game: Game, guess: Guess, group: [Panel]) -> List<Wiring> {
+  claim every wiring in result { wires_group(game, guess, group, wiring) }
+  claim every wiring: Wiring {
+    if wires_group(game, guess, group, wiring) { not result.is_empty() }
+  }
+
+  var partial: List<Wiring> = [[]]
+  for to in 0..panel_count {
+    invariant every wiring in partial { wiring.size == to and is_begun(game, guess, group, wiring) }
+    invariant every wiring: Wiring {
+      if wires_group(game, guess, group, wiring) { partial.has(only(wiring, group)[..to]) }
+    }
+
+    partial = solver.join(partial, choices_for(game, guess, group, to))
+  }
+
+  partial
+}
+
+fn choices_for(game: Game, guess: Guess, group: [Panel], to: Panel) -> List<Patch> {
+  if not group.has(to) { return [unwired] }
+  ways_to_wire(game, to, guess[to] else return [])
+}
+
+const unwired = Patch { word: "", cables: [] }
+
+// A word fits if it's in the list, and can be wired into its panel within the bundles and traces.
+spec fn has_fitting_word(game: Game, guess: Guess, to: Panel) -> Bool {
+  any patch: Patch { guess[to] == patch.word and suits(game, to, patch) }
+}
+
+spec fn suits(game: Game, to: Panel, patch: Patch) -> Bool {
+  words.built_in.has(patch.word)
+    and fits_panel(game.tangle, to, patch)
+    and agrees_with_traces(game, to, patch)
+}
+
+spec fn agrees_with_traces(game: Game, to: Panel, patch: Patch) -> Bool {
+  every place in 0..patch.cables.size {
+    every known in game.shown {
+      (known.cable == patch.cables[place]) == (known.socket == Socket { panel: to, place })
+    }
+  }
+}
+
+// Words clash if each fits, but they can't all have their own cables at once.
+spec fn is_clash(game: Game, guess: Guess, group: [Panel]) -> Bool {
+  (every to in group { has_fitting_word(game, guess, to) })
+    and every wiring: Wiring { not wires_group(game, guess, group, wiring) }
+}
+
+spec fn wires_group(game: Game, guess: Guess, group: [Panel], wiring: [Patch]) -> Bool {
+  wiring.size == panel_count and every to in group {
+    guess[to] == wiring[to].word
+      and suits(game, to, wiring[to])
+      and every above in group { above >= to or are_apart(wiring[above], wiring[to]) }
+  }
+}
+
+spec fn is_ascending(group: [Panel]) -> Bool {
+  every at in 1..group.size { group[at - 1] < group[at] }
+}
+
+spec fn comes_first(group: [Panel], other: [Panel]) -> Bool {
+  group.size < other.size or (group.size == other.size and group <= other)
+}
+
+// With the power off, four full panels win just when every word fits and nothing clashes.
+pub proof fn loss_is_explained(game: Game, pencil: Pencil, guess: [Text; panel_count]) {
+  require game.is_unpowered() and every to: Panel { pencil.word(game, to) == guess[to] }
+  claim if review(game, pencil) returns found {
+    game.accepts_all(guess) == (found.misfits.is_empty() and found.clash.is_empty())
+  }
+
+  spec pencilled = pencilled_words(game, pencil)
+  prove every wiring: Wiring {
+    (game.allows(wiring) and has_words(wiring, guess))
+      == wires_group(game, pencilled, all_panels, wiring)
+  } by {
+    whole_wiring_is_answer(game, pencilled, wiring)
+  }
 }

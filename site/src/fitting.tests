@@ -19,16 +19,16 @@ fn guess_of(text: Str) -> Guess {
 
 test "a word fits if it's in the list and keeps to the bundles and traces, answer or not" {
   var game = job_game("office-1")
-  expect fits(game, 0, "CHEW") and fits(game, 0, "PHEW")
-  expect not fits(game, 0, "CHEF") and not fits(game, 0, "HECW")
+  expect fits(game, guess_of("CHEW"), 0) and fits(game, guess_of("PHEW"), 0)
+  expect not fits(game, guess_of("CHEF"), 0) and not fits(game, guess_of("HECW"), 0)
   game.trace(:right(socket(0, 0)))
-  expect fits(game, 0, "CHEW") and not fits(game, 0, "PHEW")
+  expect fits(game, guess_of("CHEW"), 0) and not fits(game, guess_of("PHEW"), 0)
 }
 
 test "a word doesn't fit if it needs a cable that's traced to another panel" {
   var game = job_game("office-1")
   game.trace(:right(socket(1, 3)))
-  expect not fits(game, 0, "PHEW")
+  expect not fits(game, guess_of("PHEW"), 0)
 }
 
 test "the clash has the fewest panels, and then the lowest" {
@@ -96,7 +96,7 @@ test "fits, clashes and wins agree with trying every cable in every socket" (
     }
 
     fitting = [0, 1, 2, 3].filter(to => go_together(game, guess, [to]))
-    expect [0, 1, 2, 3].filter(to => guess[to] is some(word) and fits(game, to, word)) == fitting
+    expect [0, 1, 2, 3].filter(to => fits(game, guess, to)) == fitting
     clash = List
       .filled_by(16, bits => fitting.filter(to => (bits >> to) % 2 == 1))
       .filter(panels => not go_together(game, guess, panels))

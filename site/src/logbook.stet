@@ -34,7 +34,11 @@ pub data Tally { jobs: List<Progress>, done: Int, earned: Int }
 
 pub fn Logbook.new() -> Logbook { Logbook {} }
 
-pub fn Logbook.restored(take moves: Map<Text, List<Move>>, last_job: Str, take pencilled: Map<Text, Text>) -> Logbook {
+pub fn Logbook.restored(
+  take moves: Map<Text, List<Move>>,
+  last_job: Str,
+  take pencilled: Map<Text, Text>,
+) -> Logbook {
   Logbook { moves, last_job, pencilled }
 }
 
@@ -90,7 +94,7 @@ pub fn Logbook.game(self, job: Job) -> Game {
 
   // Whatever is saved, the pay is never below nothing, or above the fee and any bonus.
   claim 0 <= pay.due(job.room, result.trace_count, :uncut)
-  claim pay.due(job.room, result.trace_count, result.power) <= pay.due(job.room, 0, result.power)
+    and pay.due(job.room, result.trace_count, result.power) <= pay.due(job.room, 0, result.power)
 
   var game = unplayed(job)
   for at, move in @moves_of(job) {
@@ -126,7 +130,9 @@ pub fn Logbook.letters_of(self, job: Job) -> Str { @pencilled.get(job.id()) else
 
 pub fn Logbook.note_letters(edit self, job: Job, letters: Str) {
   claim identical(@moves, old @moves) and @letters_of(job) == letters
-  claim every other: Job { other == job or @letters_of(other) == (old self).letters_of(other) }
+  claim every other: Job {
+    other == job or @letters_of(other) == (old self).letters_of(other)
+  }
 
   @last_job = job.id()
   @pencilled[job.id()] = letters

@@ -85,16 +85,21 @@ pub fn trace_socket(tab: BrowserTab, panel: Int, letter: Int) {
   press_socket(tab, panel, letter)
 }
 
-// A character for each panel: + if its word fits, ! if it also clashes, x if it doesn't fit, or a dot.
+// A character for each panel: + if its word fits, ! if it also clashes, x if it doesn't fit, or a
+// dot.
 pub fn read_verdicts(tab: BrowserTab) -> Text {
-  List.filled_by(4, index => {
-    [fits, clash, misfit] = [".fits", ".clash-tag", ".misfit"].map(mark => tab.count(css("#panel-{index + 1} {mark}"))) else panic("there are three")
-    match (fits, clash, misfit) {
-      (0, 0, 0) => "."
-      (1, 0, 0) => "+"
-      (1, 1, 0) => "!"
-      (0, 0, 1) => "x"
-      else => "?"
-    }
-  }).join("")
+  List
+    .filled_by(4, index => {
+      [fits, clash, misfit] = [".fits", ".clash-tag", ".misfit"].map(
+        mark => tab.count(css("#panel-{index + 1} {mark}"))
+      ) else panic("there are three")
+      match (fits, clash, misfit) {
+        (0, 0, 0) => "."
+        (1, 0, 0) => "+"
+        (1, 1, 0) => "!"
+        (0, 0, 1) => "x"
+        else => "?"
+      }
+    })
+    .join("")
 }

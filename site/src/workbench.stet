@@ -115,8 +115,8 @@ pub fn write(mark: Mark) {
 
   if @game.is_won() { return }
   @pencil.write(@game, mark)
-  keep_letters()
   light_finished_panels()
+  keep_letters()
   @pencil.leave_lit_panel(@game, was_typing: true)
   put_down_probe()
 }
@@ -157,9 +157,9 @@ pub fn toggle_probe() {
 pub fn erase() {
   claim not @is_probing
 
-  put_down_probe()
   @pencil.erase(@game)
   keep_letters()
+  put_down_probe()
 }
 
 pub fn cancel() {
