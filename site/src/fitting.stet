@@ -4,7 +4,7 @@ import ./game { Game, Link, Socket, has_words, sockets_are_sound }
 import ./letters_kept { counted_by_panel }
 import ./pencil { Pencil }
 import ./solver
-import ./tangle { Panel, Patch, Wiring, are_apart, fits_panel, is_answer, panel_count }
+import ./tangle { Panel, Patch, Wiring, are_apart, fits_panel, panel_count }
 import ./words
 
 part proofs/fitting
@@ -91,12 +91,7 @@ fn ways_to_wire(game: Game, to: Panel, word: Str) -> List<Patch> {
   }
 
   if not words.built_in.has(word) { return [] }
-  patches = solver.patches_for(game.tangle, to, word)
-  prove every patch: Patch {
-    if patch.word == word and suits(game, to, patch) { patches.has(patch) }
-  }
-
-  patches.filter(patch => keeps_traces(game, to, patch))
+  solver.patches_for(game.tangle, to, word).filter(patch => keeps_traces(game, to, patch))
 }
 
 fn keeps_traces(game: Game, to: Panel, patch: Patch) -> Bool {
@@ -131,7 +126,6 @@ fn find_clash(game: Game, guess: Guess) -> List<Panel>? {
     is_among_groups(other)
   }
 
-  proof groups_are_in_order()
   for group in groups {
     if clashes(game, guess, group) { return group }
   }

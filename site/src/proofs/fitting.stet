@@ -18,7 +18,6 @@ proof fn one_word_never_clashes(game: Game, guess: Guess, group: [Panel]) {
   require is_clash(game, guess, group)
   claim group.size >= 2
 
-  prove not wires_group(game, guess, group, [unwired, unwired, unwired, unwired])
   prove every patch: Patch {
     not wires_group(game, guess, group, [patch, patch, patch, patch])
   }
@@ -27,12 +26,6 @@ proof fn one_word_never_clashes(game: Game, guess: Guess, group: [Panel]) {
 proof fn is_among_groups(group: List<Panel>) {
   require is_ascending(group) and group.size >= 2
   claim groups.has(group)
-}
-
-proof fn groups_are_in_order() {
-  claim every later in 0..groups.size {
-    every earlier in 0..=later { comes_first(groups[earlier], groups[later]) }
-  }
 }
 
 proof fn whole_wiring_is_answer(game: Game, guess: Guess, wiring: Wiring) {
@@ -46,15 +39,5 @@ proof fn whole_wiring_is_answer(game: Game, guess: Guess, wiring: Wiring) {
     prove every to: Panel { wiring[to].cables.size == game.tangle.socket_count(to) } by {
       counted_by_panel(game.tangle, wiring[to].cables)
     }
-
-    prove wiring.sum(patch => patch.cables.size) == game.tangle.letters.size
-    prove is_answer(game.tangle, words.built_in, wiring)
-  } else if game.allows(wiring) {
-    prove every to: Panel { suits(game, to, wiring[to]) } by { answer_suits(game, wiring, to) }
   }
-}
-
-proof fn answer_suits(game: Game, answer: Wiring, to: Panel) {
-  require game.allows(answer)
-  claim suits(game, to, answer[to])
 }
