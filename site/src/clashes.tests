@@ -107,3 +107,13 @@ test "the chosen panel's letters are picked out where the marks have left room f
     expect tab.texts(css(".taken .used")).join("") == "{panel}".repeat(4)
   }
 }
+
+test "a tick and three bundles fit the smallest panel on a phone" {
+  set_time_limit(2m)
+
+  tab = open_unpowered("closet-17")
+  tab.resize(360, 740)
+  enter_words(tab, "- hug")
+  (panel, shares) = (tab.bounding_box(css("#panel-2")), tab.bounding_boxes(css("#panel-2 .share")))
+  expect read_verdicts(tab) == ".+.." and shares[2].x + shares[2].width <= panel.x + panel.width
+}

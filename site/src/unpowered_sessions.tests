@@ -84,6 +84,7 @@ test "with the power off, only a whole answer lights, and four other words show 
     verdicts = read_verdicts(tab)
     for panel in 0..4 { expect (verdicts[panel] == '.') == spelled[panel].has('.') }
     expect verdicts != "++++" and not advice_line(tab).contains("can’t fill")
+    expect tab.count(css(".faulty .fits, .chosen:not(.faulty) .misfit")) == 0
     expect_true_marks(tab, tangle)
   }
 

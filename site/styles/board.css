@@ -167,6 +167,7 @@
 .verdict { flex: none; width: 1.3em; height: 1.3em; margin-inline: -0.3em; stroke-width: 4 }
 .verdict.fits { color: var(--ink) }
 .verdict.misfit { color: var(--alarm) }
+.unpowered.narrow .share { gap: 0.1em; padding-inline: 0.2em } /* Three must fit beside it. */
 
 .clash-tag {
   position: absolute;
