@@ -12,7 +12,7 @@ many letters go from each panel to each other panel.
 - For a harder job and $50 more, cut the power. Then only the whole answer lights.
 
 There are 120 jobs, in three rooms with words of three, four and five letters, and a link such as
-`?job=office-12` opens one. Lit words and traces are saved in the browser.
+`?job=office-12` opens one. Lit words, traces and the power are saved in the browser.
 
 In a high-contrast theme the board keeps its own colors, and the rest of the page takes the theme's.
 
@@ -30,6 +30,7 @@ It's written in Stet, whose pages are experimental. This one has only been tried
   24, 25 and 32, and Exchange 36.
 - **With the power on, pencilled letters aren't saved.** They go when you reload or open another job.
 - **A killed browser or full storage may lose the latest moves.**
+- **What you learn before cutting the power is yours to keep,** such as that a word is a dead end.
 - **After a word lights, tapping another copy of its traced ending's letter begins the next word.**
 
 The next two sections give the limits on entering a word.
@@ -87,10 +88,10 @@ word leaves the cursor as a wrong one does. Once the four words are an answer, t
   fewest panels that clash, and on a tie the lowest numbers. A fault in the chosen panel or a message
   about tracing comes first, but the panels that clash are marked on the board even then.
 - **While nothing clashes,** each letter on the left that a fitting word uses has its panel's number
-  in a tab, unless it's traced. It can still be tapped. Where there's a choice of cables, the marks
+  in a white disc, unless it's traced. It can still be tapped. Where there's a choice of cables, the marks
   follow the letters that you tapped as far as they can, and say nothing about the answer.
 - **The power and the pencilled letters are saved.** A tab takes up the letters that another saves,
-  so the last to save wins. Moving the cursor saves nothing.
+  so the last to save wins. Cutting the power saves them too, and moving the cursor doesn't.
 - **"Restore the power"** asks first, and makes the job an ordinary one for good, with no bonus. Its
   full panels are then judged from 1 to 4.
 - **A win adds $50,** and the stars are as usual. "Next job" then cuts the power in the job that it
@@ -110,6 +111,9 @@ A saved move that can't be read costs its own job that move and the later ones. 
 moves and every other job are kept, even if the text is no longer JSON. If nothing can be read, all
 jobs start afresh. Either way, the page says that some saved progress couldn't be read.
 
+Cutting and restoring the power are moves, so a job that loses its restoring has the power off again.
+Saved letters that can't be read cost only their own job's letters.
+
 The next save, which is a move or a job that's picked, keeps the old text aside in the browser's
 storage as `logbook.unread`. Later visits then don't repeat the notice.
 
@@ -124,8 +128,8 @@ These hold for any tangle and any sequence of moves:
 
 - **The letters on the right are exactly those on the left, counting repeats,** in every answer.
 - **Any answer wins.** If four built-in words fit every bundle, every cable that you've seen and
-  any panel that's already lit, then each of them lights its panel, in whatever order you enter
-  them. Combing one panel never spoils that answer for the others.
+  any panel that's already lit, then with the power on each of them lights its panel, in whatever
+  order you enter them. Combing one panel never spoils that answer for the others.
 - **Only an answer wins.** A panel lights only if its word is part of such an answer.
 - **A trace never contradicts anything shown earlier.** No cable that's been shown and no lit word
   ever changes, and there's always an answer that agrees with all of them.
@@ -150,10 +154,24 @@ agree with them.
   that "isn't in the list" does fit, and isn't in it. One that "can't fill the other panels" fits,
   is in the list, and is in that panel in no answer that's left.
 - **No fault is found with a right word,** or with any of its letters in their places.
-- **A whole word that won't light always gets a reason.**
+- **A whole word that won't light always gets a reason,** with the power on.
 
 That's proved of which reason is chosen. Its wording is only tested. The page gives it for the chosen
 panel alone, and not while it's asking for a trace or describing one.
+
+### Proved with the power off
+
+- **The power can be cut once,** and only while no panel is lit. No panel then lights alone.
+- **Four words win just when they're an answer** that agrees with your traces.
+- **A full panel is said to fit just when its word does,** whether or not that's in an answer. Its
+  word gets a reason just when it doesn't fit, and the reason is never that it's a dead end.
+- **A clash is true, and is named whenever there is one.** No other has fewer panels, or as many and
+  lower ones.
+- **Four full panels that don't win have a word that doesn't fit, or a clash.**
+- **While nothing clashes, one wiring suits all the words that fit.** Turning it into marks is only
+  tested.
+- **The code that finds fits, clashes and that wiring never asks the game about its answers.** That
+  the rest of the page gives nothing away is only tested.
 
 ### Proved of saved games and pay
 
@@ -163,27 +181,32 @@ These hold for any saved moves, even ones that were edited by hand:
 - **Nothing is taken back.** Recording never changes or removes a move. However many are added, the
   job still shows each cable and lit word that it did, and no trace is refunded.
 - **Any answer that agrees with what the saved job shows wins it,** once its four words have been
-  recorded, in any order.
+  recorded: in any order with the power on, and together with it off.
 - **The job board agrees with the job.** It counts a job as done just when that job's moves light
-  all four panels, and with the same number of traces. A room's earnings are the sum of the pay for
-  those jobs. "Next job" never offers one that's done.
+  all four panels, and with the same traces and the same power. A room's earnings are the sum of the
+  pay for those jobs. "Next job" never offers one that's done.
 - **The pay is $10 for each of the job's cables, less $10 for each saved trace that showed a hidden
-  one.** Nothing else costs anything, and the pay is never below nothing.
+  one,** and $50 more with the power off. Nothing else costs anything, and the pay is never below
+  nothing.
+- **A job has the bonus only if no panel lit before the win.** Once it's been won or had its power
+  restored, no move adds the bonus or takes it away.
 
 ### Proved of the handlers
 
-- **Only two small functions can save.** One records a move, and one notes which job is open.
+- **Only three small functions can save.** They record a move, note which job is open, and note the
+  pencilled letters.
+- **The handler that restores the power only runs after you've been asked, and have agreed.**
 - **Guessing is free.** A trace is only recorded with the probe in hand, by pressing a cable's end.
 - **Entering a letter or erasing puts the probe down,** in a job that isn't yet won.
 - **Every full panel is tried.** Until the job is won, a letter that's entered goes to the pencil,
-  and each panel that's then full has its word tried. Each move that would count is recorded for
-  the open job.
+  and each panel that's then full has its word tried, as do all four together. Each move that would
+  count is recorded for the open job.
 
 ### Where the proofs stop
 
 - No claim says which handler a key or a click calls, what moves the cursor, when else the probe is
   picked up or put down, or which figures are drawn. Nor does one say that the game on the page is the
-  logbook's, that those two small functions do nothing else, or that the panels are tried after a
+  logbook's, that those three small functions do nothing else, or that the panels are tried after a
   trace, after a move in another tab, or when a job opens. All of that is tested.
 - The claims about handlers rest on Stet's model of a page, which is experimental.
 - The proofs are about one word list and one set of jobs. Tests guard against a change to those.
@@ -212,12 +235,18 @@ These hold for any saved moves, even ones that were edited by hand:
   the receipt and the job board give the pay for the traces that were made.
 - A trace from a socket erases nothing, and leaves the cursor where "Traced letters" says, which
   Enter, Space and another window don't change. That's tried on drawn jobs, panels and sockets.
+- In drawn sessions with the power off, just a whole answer lights, each full panel has a tick or a
+  cross, the marks spell the words that fit, a reload keeps the letters, and the pay has the bonus. A
+  word that's in no answer gets the same advice and tick as one that is. Fits, clashes and wins are
+  also compared with trying every cable in every socket.
+- Saving the pencilled letters, two tabs that differ on them or on the power, and when "Next job"
+  cuts the power.
 - All of "Damaged saves", with several kinds of unreadable move in drawn places, which come before
   the page opens or while it's open.
 - In light and dark high-contrast themes, the board looks as it ordinarily does. test/high_contrast.py
   compares pictures, with Chromium's emulation of forced colors.
-- A right word is never left dark. The page tests check that after each event, as far as their time
-  allows.
+- A right word is never left dark with the power on, nor a whole answer with it off. The page tests
+  check that after each event, as far as their time allows.
 - Each job has the same answers, in the same order, and shows the same cables as when it was
   released.
 - The rest of the page: where the cursor is, typing on past the end of a panel, skipping traced
@@ -232,8 +261,9 @@ such as ARK, which would be in an answer to Closet 20.
 |-|-|
 | tangle, solver, game, letters_kept | The puzzle's rules, and their proofs |
 | pencil, advice, pay, logbook | Typing, the reasons for a dark panel, the score, and what's saved |
+| fitting | Which words fit and which clash, with the power off |
 | salvage | Reading what's left of a damaged logbook |
-| proofs, golden | The advice's lemmas, and what each job has shown to players |
+| proofs, golden | The lemmas for advice and fitting, and what each job has shown to players |
 | words, jobs, dealer | The word lists, the jobs, and the code that dealt them |
 | layout, curves | Where the panels are, and the cables' shapes |
 | workbench, screen, keys | The page's state and its handlers |
