@@ -22,8 +22,7 @@ claim never uses workbench.save_move except [workbench.play]
 claim never uses workbench.play except [
   workbench.trace_cable,
   workbench.light_finished_panels,
-  workbench.cut_power,
-  workbench.restore_power,
+  workbench.switch_power,
 ]
 
 claim never uses workbench.trace_cable except [workbench.press_letter, workbench.press_socket]

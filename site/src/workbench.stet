@@ -177,16 +177,14 @@ pub fn change_panel(step: Int) {
 pub fn change_place(step: Int) { @pencil.change_place(@game, step) }
 
 pub fn cut_power() {
-  put_down_probe()
-  play(:cut_power)
+  switch_power(:cut_power)
   keep_letters()
 }
 
 pub fn restore_power() {
   claim light_finished_panels called
 
-  put_down_probe()
-  play(:restore_power)
+  switch_power(:restore_power)
   catch_up()
 }
 
@@ -195,6 +193,13 @@ pub fn dismiss_damage() { @shows_damage = false }
 fn put_down_probe() {
   @is_probing = false
   @just_traced = none
+}
+
+fn switch_power(move: Move) {
+  proved require move is :cut_power | :restore_power
+
+  put_down_probe()
+  play(move)
 }
 
 fn trace_cable(end: End) {
