@@ -157,7 +157,20 @@ fn group_wirings(game: Game, guess: Guess, group: [Panel]) -> List<Wiring> {
       if wires_group(game, guess, group, wiring) { partial.has(only(wiring, group)[..to]) }
     }
 
-    partial = solver.join(partial, choices_for(game, guess, group, to))
+    choices = choices_for(game, guess, group, to)
+
+    // Any wiring of the group carries on with one of these. Saying so keeps the proof quick.
+    prove every wiring: Wiring {
+      if wires_group(game, guess, group, wiring) {
+        choices.has(only(wiring, group)[to])
+          and (every other in only(wiring, group)[..to] {
+            are_apart(other, only(wiring, group)[to])
+          })
+          and only(wiring, group)[..to + 1] == only(wiring, group)[..to] + [only(wiring, group)[to]]
+      }
+    }
+
+    partial = solver.join(partial, choices)
   }
 
   partial
