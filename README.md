@@ -28,6 +28,8 @@ It's written in Stet, whose pages are experimental. This one has only been tried
 
 - **A trace may leave only a rarer word.** It can in Closet 1, 3, 5, 9, 10 and 31, Office 4, 7, 18,
   24, 25 and 32, and Exchange 36.
+- **Where an added word is in an answer, lighting a word may leave only a rarer one,** even with no
+  trace. In Closet 20, SAY leaves ARK. "The word list" names those jobs.
 - **With the power on, pencilled letters aren't saved.** They go when you reload or open another job.
 - **A killed browser or full storage may lose the latest moves.**
 - **What you learn before cutting the power is yours to keep,** such as that a word is a dead end.
@@ -104,6 +106,21 @@ These must always hold:
 - With the power off, any answer that agrees with your traces wins, and nothing else does. Four full
   panels that don't win always show a word that doesn't fit, or a true clash.
 - The bonus is paid once, and only if no panel lit before the win.
+
+## The word list
+
+The list has about 7,600 words, and was written for this game, so it leaves out some real ones.
+These were added after the jobs were dealt: ABS, ARK, ARKS, AWOL, BONG, BONGS, CAW, CAWS, DINT, DINTS,
+HAW, HAWS, HOAR, IDLY, LAMA and LAMAS. They count like any other word, with the power on or off.
+
+They give more answers to Closet 2, 20, 27, 34, 35 and 36, and Office 7, 11, 14, 17, 25, 26, 28 and
+35. In Closet 2, 27 and 36, such an answer may repeat a word that's on the left.
+
+These must always hold:
+
+- An answer that uses an added word wins like any other, and every earlier answer still wins.
+- A game that was saved before a word was added shows the same cables, lit words and pay. So a trace
+  only follows an answer with an added word when no other answer is left.
 
 ## Damaged saves
 
@@ -251,9 +268,6 @@ These hold for any saved moves, even ones that were edited by hand:
   released.
 - The rest of the page: where the cursor is, typing on past the end of a panel, skipping traced
   letters and endings, what a panel is said to need, the drawing, the stars, and which job is next.
-
-The list has about 7,600 words, and was written for this game. It leaves out some real ones,
-such as ARK, which would be in an answer to Closet 20.
 
 ## The code
 
