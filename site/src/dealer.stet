@@ -59,7 +59,7 @@ fn is_well_mixed(bundles: [[u8; panel_count]; panel_count]) -> Bool {
     )
 }
 
-pub fn is_fair(tangle: Tangle) -> Bool {
+pub fn is_fair(tangle: Tangle, accepted: [Text] = words.built_in) -> Bool {
   // These quick tests rule out most tangles. One where too many words fit leaves little to deduce.
   pool = spelled_from(tangle, words.everyday)
   if any to in 0..panel_count { solver.patches(tangle, to, pool).size > most_patches } {
@@ -68,7 +68,7 @@ pub fn is_fair(tangle: Tangle) -> Bool {
 
   if solver.solve(tangle, pool).is_empty() { return false }
 
-  answers = solver.solve(tangle, spelled_from(tangle, words.built_in))
+  answers = solver.solve(tangle, spelled_from(tangle, accepted))
   answers.all(answer => is_fresh(tangle, answer))
     and has_no_trap(answers)
     and combs_at_once(tangle, answers)

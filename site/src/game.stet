@@ -35,7 +35,7 @@ pub type Game {
   pub readonly lit: [Text?; panel_count] = [none, none, none, none],
   pub readonly trace_count: Int = 0,
   pub readonly power: Power = :uncut,
-  // The most familiar comes first, and traces follow that one.
+  // These are in order of rank, and traces follow the first.
   possible: List<Wiring>,
 }
   // Nothing that has been shown contradicts anything else, since one answer agrees with all of it.
@@ -107,9 +107,17 @@ pub fn Game.start(tangle: Tangle) -> Game? {
 
   var possible = solver.solve(tangle, words.built_in)
   if possible.is_empty() { return none }
-  possible.sort_by(wiring => wiring.count(patch => not words.is_familiar(patch.word)))
+  possible.sort_by(rank)
   Game { tangle, possible }
 }
+
+// The most familiar answers come first. Those with an added word come after all the others, or a
+// trace that was saved before it was added might now show another cable.
+fn rank(answer: Wiring) -> (Bool, Int) {
+  (uses_added_word(answer), answer.count(patch => not words.is_familiar(patch.word)))
+}
+
+fn uses_added_word(answer: Wiring) -> Bool { answer.any(patch => words.added.has(patch.word)) }
 
 pub fn Game.link_at(self, end: End) -> Link? { @shown.first_where(link => link.has_end(end)) }
 
@@ -144,7 +152,7 @@ pub fn Game.restore_power(edit self) {
   if @is_unpowered() { @power = :restored }
 }
 
-// Every word that's in an answer that's still possible, with the most familiar answers' first.
+// Every word that's in an answer that's still possible, in the order of those answers.
 pub fn Game.possible_words(self) -> List<Text> {
   var found = List<Text>()
   for wiring in @possible {

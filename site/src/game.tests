@@ -1,6 +1,6 @@
 import codec
 import sha256
-import ./helpers { ring_game, sample_game, socket }
+import ./helpers { jobs_with_added_answers, ring_game, sample_game, socket }
 import ./jobs { Job, Room, jobs_in, jobs_per_room }
 
 fn play(edit game: Game, answer: Str) {
@@ -169,6 +169,10 @@ fn is_still_possible(wiring: Wiring, game: Game) -> Bool {
 // matches, undo the change. Rewriting the line would change games that people have saved.
 const released_jobs: Str = embed "golden/jobs.txt"
 
+// The jobs that gained answers from the added words have a second line here, with all their
+// answers. They must still match their first line, for the answers that they had before.
+const jobs_since_added_words: Str = embed "golden/added.txt"
+
 test "every job has the answers and shows the cables that saved games rely on" {
   set_time_limit(3m)
 
@@ -176,16 +180,24 @@ test "every job has the answers and shows the cables that saved games rely on" {
   expect lines.size == Room.all.size * jobs_per_room
   room = each(Room.closet, Room.office, Room.exchange)
   for job in jobs_in(room) {
-    expect fingerprint(job) == lines[Int(room) * jobs_per_room + job.number - 1]
+    released = lines[Int(room) * jobs_per_room + job.number - 1]
+    if jobs_with_added_answers.find(job.id()) is some(at) {
+      expect fingerprint(job, omits_added: true) == released
+      expect fingerprint(job) == jobs_since_added_words.lines()[at]
+    } else {
+      expect fingerprint(job) == released
+    }
   }
 }
 
 // The job's id, a hash of its tangle, its answers in order and what they show, and their words.
-fn fingerprint(job: Job) -> Text {
+// Answers that are omitted are still in the game that's played.
+fn fingerprint(job: Job, omits_added: Bool = false) -> Text {
   unplayed = Game.start(job.tangle()) else panic("{job.id()} has no answer")
   var answers = List<Text>()
   var facts: List<Text> = [jobs.write_line(unplayed.tangle), trace_all(unplayed)]
-  for wiring in unplayed.possible {
+  listed = if omits_added { without_added_answers(unplayed) } else { unplayed }
+  for wiring in listed.possible {
     answer = wiring.map(patch => patch.word).join(" ")
     cables = wiring.flat_map(patch => patch.cables).map(cable => "{cable}").join(" ")
     facts.push("{answer} {cables}")
@@ -199,7 +211,12 @@ fn fingerprint(job: Job) -> Text {
   }
 
   hash = codec.hex(sha256.sha256(facts.join("\n")))
-  "{job.id()} {hash[..12]} {unplayed.possible_words().join(" ")}"
+  "{job.id()} {hash[..12]} {listed.possible_words().join(" ")}"
+}
+
+// An unplayed game as it was before the words were added.
+fn without_added_answers(game: Game) -> Game {
+  Game { ..game, possible: game.possible.filter(answer => not uses_added_word(answer)) }
 }
 
 // Lists every cable in the order that it's shown, tracing from each side in turn.

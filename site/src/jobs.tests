@@ -1,14 +1,21 @@
 import ./dealer
 import ./game { Game }
+import ./helpers { jobs_with_added_answers }
 import ./solver
 import ./words
 
-test "every job is fair, and has bundles that carry all its letters" {
+test "every job is fair but for the added words, and has bundles that carry all its letters" {
   set_time_limit(3m)
 
+  earlier_words = words.built_in.filter(word => not words.added.has(word))
   for job in jobs_in(each(Room.closet, Room.office, Room.exchange)) {
     tangle = job.tangle()
-    expect dealer.is_fair(tangle)
+    if jobs_with_added_answers.has(job.id()) {
+      expect dealer.is_fair(tangle, accepted: earlier_words)
+    } else {
+      expect dealer.is_fair(tangle)
+    }
+
     for panel in 0..4 {
       expect tangle.left_word(panel).size == job.room.word_size
       expect tangle.socket_count(panel) == job.room.word_size

@@ -18,7 +18,8 @@ test "any of a job's answers wins, and the receipt lists the others' words" {
   (first, other) = each(("bat", "TAB"), ("tab", "BAT"))
   type_word(tab, "{first}wethumhit")
   expect advice_line(tab) == "Untangled with no traces. You earned $120."
-  expect tab.is_visible("Other answers use {other}.") and tab.count(css(".earned")) == 3
+  expect tab.is_visible("Other answers use {other}, TUB, MET, HAW, BUT.")
+  expect tab.count(css(".earned")) == 3
 }
 
 test "a long list of other words is cut short" {

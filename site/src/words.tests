@@ -10,3 +10,9 @@ test "plurals and rare words are accepted, but aren't dealt" {
   word = each("CATS", "EWER", "SCRIM")
   expect built_in.has(word) and not everyday.has(word)
 }
+
+test "the added words are accepted, but aren't dealt" {
+  asked_for = "ABS ARK ARKS AWOL BONG BONGS CAW CAWS DINT DINTS HAW HAWS HOAR IDLY LAMA LAMAS"
+  expect added.join(" ") == asked_for
+  expect added.all(word => built_in.has(word) and not everyday.has(word))
+}
