@@ -229,3 +229,69 @@ fn trace_all(take game: Game) -> Text {
 
   game.shown.map(link => "{link.cable}>{link.socket.panel}.{link.socket.place}").join(",")
 }
+
+// A cable that's been shown is in every answer that's left, so these decide where the rest go.
+type Position = ([Text?; panel_count], List<Wiring>, List<Wiring>)
+
+// The fingerprints try a few orders of moves. This tries every move from every position.
+test "any moves that were saved before the words were added show the cables that they did" {
+  set_time_limit(3m)
+
+  id = jobs_with_added_answers[each(0..jobs_with_added_answers.size)]
+  job = Job.from_id(id) else panic("{id} isn't a job")
+  unplayed = Game.start(job.tangle()) else panic("{id} has no answer")
+  var waiting: List<(Game, Game)> = [(without_added_answers(unplayed), unplayed)]
+  var seen = Set<Position>()
+  while waiting.pop() is some((then, now)) {
+    for (next_then, next_now) in after_each_move(then, now) {
+      expect next_now.shown == next_then.shown and next_now.lit == next_then.lit
+      expect next_now.trace_count == next_then.trace_count
+      position = (next_now.lit, next_then.possible, next_now.possible)
+      if seen.has(position) { continue }
+      seen.add(position)
+      waiting.push((next_then, next_now))
+    }
+  }
+}
+
+// Both games after each trace, each word that lights in the first, and each of its answers entered
+// with the power off.
+fn after_each_move(then: Game, now: Game) -> List<(Game, Game)> {
+  var pairs = List<(Game, Game)>()
+  size = then.tangle.socket_count(0)
+  for at in 0..panel_count * size {
+    for end in [End.left(at), End.right(socket(at / size, at % size))] {
+      if then.link_at(end) is none { pairs.push((traced(then, end), traced(now, end))) }
+    }
+  }
+
+  for to in 0..panel_count {
+    for word in then.possible_words() {
+      if then.accepts(to, word) { pairs.push((lit(then, to, word), lit(now, to, word))) }
+    }
+  }
+
+  if then.can_cut_power() {
+    for answer in Set.of(then.possible.map(wiring => wiring.map(patch => patch.word))) {
+      pairs.push((won_unpowered(then, answer), won_unpowered(now, answer)))
+    }
+  }
+
+  pairs
+}
+
+fn traced(take game: Game, end: End) -> Game {
+  game.trace(end)
+  game
+}
+
+fn lit(take game: Game, to: Panel, word: Str) -> Game {
+  game.plug(to, word)
+  game
+}
+
+fn won_unpowered(take game: Game, answer: [Text]) -> Game {
+  game.cut_power()
+  game.plug_all([answer[0], answer[1], answer[2], answer[3]])
+  game
+}
