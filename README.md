@@ -238,7 +238,8 @@ These hold for any saved moves, even ones that were edited by hand:
 - What the proofs call an answer is what the puzzle means by one. It's compared with trying every
   order of the cables, on small tangles.
 - Every job has an answer in everyday words. If you trace nothing, then whatever you light, the rest
-  can be finished with everyday words or those with an S added. A trace and then a lit word can
+  can be finished with everyday words or those with an S added. In the jobs that gained answers, that
+  only holds while your lit words are all in one earlier answer. A trace and then a lit word can
   leave only a rarer one: in Closet 9, tracing panel 4's T and lighting BAY leaves TUN.
 - In every job, a panel's cables are all combed as soon as it lights.
 - A whole word that's entered over a wrong guess is judged as it would be in an empty panel, and
@@ -264,8 +265,10 @@ These hold for any saved moves, even ones that were edited by hand:
   compares pictures, with Chromium's emulation of forced colors.
 - A right word is never left dark with the power on, nor a whole answer with it off. The page tests
   check that after each event, as far as their time allows.
-- Each job has the same answers, in the same order, and shows the same cables as when it was
-  released.
+- Each job has the answers that it was released with, in the same order, and shows the same cables
+  for them. Its only other answers use an added word.
+- The added words are in the list, and change nothing that an earlier saved game shows. In the jobs
+  that gained answers, that's tried for every move from every position.
 - The rest of the page: where the cursor is, typing on past the end of a panel, skipping traced
   letters and endings, what a panel is said to need, the drawing, the stars, and which job is next.
 
@@ -289,9 +292,12 @@ To deal a line for a file in site/src/jobs, run this. If it takes too long, try 
 
 A saved game is its moves, which are played again when the job opens, and for the job board. So
 changing a job, the words that its answers use, or their order would change what those moves showed.
-site/src/golden/jobs.txt pins all that, and a test fails if any of it changes. Most words are in no
-job's answer, and can be added or removed. If one does fail that test, undo it rather than rewrite
-the line, or saved games will change. For a new job, add the line that this prints:
+site/src/golden/jobs.txt pins all that, as added.txt beside it does for the answers with added words,
+and a test fails if any of it changes. Most words are in no job's answer, and can be put in
+words/other.txt or removed. If one does fail that test, don't rewrite the line, or saved games will
+change. Its answers have to come after all of today's, as `rank` in game.stet does for the words in
+words/added.txt. Even then it could change what's combed, which game.tests checks for those words.
+For a new job, add the line that this prints:
 
     stet eval site/src/game.tests 'fingerprint(Job { room: :office, number: 12 })'
 

@@ -34,6 +34,8 @@ test "with the power off, an added word fits, clashes and wins" {
 }
 
 test "answers with added words win, with the power on or off" {
+  set_time_limit(2m)
+
   (id, answer) = each(
     ("closet-2", "TUB HIT MET HAW"),
     ("closet-34", "RAY CAW HIT JUG"),
