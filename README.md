@@ -152,17 +152,22 @@ These hold for any tangle and any sequence of moves:
   ever changes, and there's always an answer that agrees with all of them.
 - **Any hidden cable can be traced.** That shows one cable and counts as one trace. Asking for a
   known cable counts as none.
-- **A new word isn't mixed with an old guess.** With the cursor on the first open socket of a full
-  panel, the letter that's written there is the panel's only pencilled one. With the cursor on any
-  other socket, just that socket changes. Writing never changes another panel's pencilled letters.
-- **A whole word comes out as it was entered.** If choosing a socket, an arrow key or erasing leaves
-  the cursor on the first open socket of an empty or full panel, and you enter a whole word that
-  agrees with its traced letters, the panel holds just that word. So it does after a trace from a
-  socket that leaves the panel empty or full. That's proved of the pencil, with nothing traced or lit
-  partway through the word. The keys, clicks and traces that drive it are only tested.
 
 A lit panel is final. Its combed cables count as traced, free of charge, so a later trace has to
 agree with them.
+
+### Proved of entering a word
+
+- **A new word isn't mixed with an old guess.** A letter that's written in the first open socket of a
+  full panel clears that panel's other pencilled letters. One that's written in any other socket
+  changes just that socket. Neither changes another panel.
+- **A whole word comes out as it was entered.** Start at the first open socket of an empty or full
+  panel, and enter a whole word that agrees with its traced letters. The panel then holds just that
+  word, so long as nothing is traced or lit partway through. You may get to that socket by choosing
+  it, by an arrow key, by erasing, or by tracing one of the panel's sockets.
+
+That's proved of the code that holds the letters. The keys, clicks and traces that drive it are only
+tested, and so is beginning a new word by typing on past the end of a wrong one.
 
 ### Proved of the reason for a dark panel
 
@@ -185,14 +190,16 @@ panel alone, and not while it's asking for a trace or describing one.
 - **A clash is true, and is named whenever there is one.** No other has fewer panels, or as many and
   lower ones.
 - **Four full panels that don't win have a word that doesn't fit, or a clash.**
-- **While nothing clashes, one wiring suits all the words that fit.** Turning it into marks is only
-  tested.
-- **The code that finds fits, clashes and that wiring never asks the game about its answers.** That
-  the rest of the page gives nothing away is only tested.
+- **While nothing clashes, the words that fit can all be wired at once,** and such a wiring is found.
+  Turning it into the marks on the left is only tested.
+- **Fits and clashes give nothing away.** They depend only on your words, the bundles, your traces
+  and the word list. That the advice gives nothing away is only tested. Where there's a choice of
+  letters to mark, no proof says that the choice ignores the answers.
 
 ### Proved of saved games and pay
 
-These hold for any saved moves, even ones that were edited by hand:
+These hold for any saved moves that can be read, even ones that were edited by hand. Writing them to
+the browser's storage and reading them back is only tested, and a damaged save can lose moves.
 
 - **A move that's recorded is played back as that move,** and changes no other job.
 - **Nothing is taken back.** Recording never changes or removes a move. However many are added, the
@@ -210,20 +217,24 @@ These hold for any saved moves, even ones that were edited by hand:
 
 ### Proved of the handlers
 
+A handler is the code that answers a key or a click.
+
 - **Only three small functions can save.** They record a move, note which job is open, and note the
   pencilled letters.
-- **The handler that restores the power only runs after you've been asked, and have agreed.**
+- **"Restore the power" only acts once you've been asked, and have agreed.** No proof says that
+  nothing else restores it.
 - **Guessing is free.** A trace is only recorded with the probe in hand, by pressing a cable's end.
-- **Entering a letter or erasing puts the probe down,** in a job that isn't yet won.
-- **Every full panel is tried.** Until the job is won, a letter that's entered goes to the pencil,
-  and each panel that's then full has its word tried, as do all four together. Each move that would
-  count is recorded for the open job.
+  That one press buys just one trace is only tested.
+- **Typing a letter or erasing puts the probe down,** in a job that isn't yet won. Tapping a letter
+  with the probe in hand traces it.
+- **Every full panel is tried.** After each letter that you enter, the word in each full panel is
+  tried, and so are all four together. Any word that lights is recorded for the open job.
 
 ### Where the proofs stop
 
 - No claim says which handler a key or a click calls, what moves the cursor, when else the probe is
   picked up or put down, or which figures are drawn. Nor does one say that the game on the page is the
-  logbook's, that those three small functions do nothing else, or that the panels are tried after a
+  saved one, that the three functions that save do nothing else, or that the panels are tried after a
   trace, after a move in another tab, or when a job opens. All of that is tested.
 - The claims about handlers rest on Stet's model of a page, which is experimental.
 - The proofs are about one word list and one set of jobs. Tests guard against a change to those.
