@@ -20,7 +20,7 @@ It's written in Stet, whose pages are experimental. This one has only been tried
 
     stet run --watch    # serves it at http://127.0.0.1:8080, and needs Node 22.15 or later
     stet test           # runs the tests
-    stet test --scripts # also checks high contrast, which needs Python 3.10 and Chromium
+    stet test --scripts # also checks high contrast and wide taps, which needs Python 3.10 and Chromium
     stet prove          # proves the claims
     stet release        # writes the site to site/dist
 
@@ -35,7 +35,13 @@ It's written in Stet, whose pages are experimental. This one has only been tried
 - **What you learn before cutting the power is yours to keep,** such as that a word is a dead end.
 - **After a word lights, tapping another copy of its traced ending's letter begins the next word.**
 
-The next two sections give the limits on entering a word.
+"Changing a guess" and "Traced letters" give the limits on entering a word.
+
+## Clicks, taps and keys
+
+- **A click or tap on a dark panel, outside its sockets, chooses it** and puts you at the start of its
+  word. It erases nothing. With the probe in hand it traces nothing, and you keep the probe. On a lit
+  panel it changes nothing.
 
 ## Changing a guess
 

@@ -112,6 +112,12 @@ view RightPanel(panel: Panel) {
     ""
   }
 
+  // This doesn't wait for a click, since the panel also gets one when a press slips off a socket.
+  fn choose() {
+    workbench.choose_panel(panel)
+    if not @is_lit { focus_cursor() }
+  }
+
   <Plate
     side={:right}
     panel={panel}
@@ -121,6 +127,7 @@ view RightPanel(panel: Panel) {
     class.chosen={@is_chosen}
     class.faulty={@is_chosen and workbench.fault is not none}
     aria-label="Panel {panel + 1}{@state}"
+    on.mousedown.prevent={choose()}
   >
     <header>
       if @fits {
@@ -173,7 +180,10 @@ view RightLetter(socket: Socket) {
     style.--place={socket.place}
     aria-label="Panel {socket.panel + 1}, letter {socket.place + 1}: {@shown else "blank"}"
     on.focus={workbench.select(socket)}
-    on.mousedown={if is_repeat(event) { event.prevent_default() }}
+    on.mousedown={
+      event.stop_propagation()
+      if is_repeat(event) { event.prevent_default() }
+    }
     on.click={if not is_repeat(event) { press() }}
   >
     {@shown else ""}

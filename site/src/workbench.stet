@@ -10,7 +10,7 @@ import ./logbook { Logbook, Move }
 import ./pay
 import ./pencil { Mark, Pencil }
 import ./salvage
-import ./tangle { panel_count }
+import ./tangle { Panel, panel_count }
 
 const storage_key = "logbook"
 
@@ -98,6 +98,21 @@ pub fn open_next(next: Job) {
 pub fn select(socket: Socket) {
   if @game.lit[socket.panel] is not none or @cursor == socket { return }
   @pencil.move_to(socket)
+  @just_traced = none
+}
+
+// Goes to the start of a dark panel's word.
+pub fn choose_panel(panel: Panel) {
+  // That changes no letter and buys no trace, and the probe stays where it is.
+  claim every socket: Socket {
+    @pencil.mark_at(@game, socket) == (old @pencil).mark_at(@game, socket)
+  }
+
+  claim play never called and save_letters never called
+  claim @is_probing == old @is_probing
+
+  if @game.lit[panel] is not none { return }
+  @pencil.move_to(Socket { panel, place: 0 })
   @just_traced = none
 }
 

@@ -131,6 +131,11 @@
 
 .lamp { width: 0.7em; height: 0.7em; border-radius: 50%; background: #0b0f14; box-shadow: 0 1px #ffffff22 }
 
+/* A phone moves a tap to the nearest thing that seems to respond. The hover makes the header one, or
+   a finger on it would press the socket below. */
+.panel.right:not(.lit) { cursor: pointer }
+.panel.right:not(.lit) header:hover .name { color: var(--ink) }
+
 .panel.chosen { box-shadow: 0 0 0 2px #cfd9e3, 0 4px 18px #000a }
 .panel:focus-visible { outline: none } /* The chosen panel has a ring of its own. */
 .chosen .name { color: var(--ink) }

@@ -101,6 +101,20 @@ class Tab:
             self.call("Input.dispatchMouseEvent", type=kind, button="left", clickCount=1,
                       x=box["x"] + box["width"] / 2, y=box["y"] + box["height"] / 2)
 
+    def become_phone(self):
+        self.call("Emulation.setDeviceMetricsOverride",
+                  width=390, height=800, deviceScaleFactor=1, mobile=True)
+        self.call("Emulation.setTouchEmulationEnabled", enabled=True)
+        self.wait_for("document.querySelector('.board.narrow') !== null")
+
+    def tap(self, selector, radius):
+        """Touches an element's middle with a fingertip of this radius, in pixels."""
+        box = self.box(selector)
+        finger = {"x": box["x"] + box["width"] / 2, "y": box["y"] + box["height"] / 2,
+                  "radiusX": radius, "radiusY": radius}
+        self.call("Input.dispatchTouchEvent", type="touchStart", touchPoints=[finger])
+        self.call("Input.dispatchTouchEvent", type="touchEnd", touchPoints=[])
+
     def picture(self, name):
         """Saves tmp/screenshots/NAME.png, and returns its rows of red, green and blue bytes."""
         for _ in range(4):  # Even with reduced motion, the cables take a few frames to be combed.
