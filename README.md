@@ -42,6 +42,8 @@ It's written in Stet, whose pages are experimental. This one has only been tried
 - **A click or tap on a dark panel, outside its sockets, chooses it** and puts you at the start of its
   word. It erases nothing. With the probe in hand it traces nothing, and you keep the probe. On a lit
   panel it changes nothing.
+- **After a click or tap on a letter on the left, Enter and Space do nothing.** They press a letter
+  that you reach by Tab, and `/` then Enter traces.
 
 ## Changing a guess
 

@@ -1,4 +1,5 @@
 // The board: four labeled panels, four blank ones, and the cables between them.
+import browser
 import icons { Icon }
 import ./advice
 import ./cables_view { Cables }
@@ -83,6 +84,7 @@ view LeftLetter(cable: Int) {
     class.taken={@goes_to is none and workbench.likely_links.any(link => link.cable == cable)}
     class.known={@goes_to is not none}
     aria-label="{@name}{@state}"
+    on.mouseup={drop_focus()}
     on.click={workbench.press_letter(cable)}
   >
     "{Char(@letter.char)}"
@@ -198,6 +200,12 @@ pub fn focus_cursor() {
   } else if not workbench.game.is_won() {
     Window.focus(panel_id(workbench.pencil.panel))
   }
+}
+
+// A letter that kept the focus after a click or a tap would be pressed again by Enter or Space.
+// Sending the focus to the cursor might scroll the board from under the player's finger.
+fn drop_focus() {
+  if document.active_element?.as<HTMLElement>() is some(focused) { focused.blur() }
 }
 
 fn panel_id(panel: Panel) -> HtmlName { "panel-{panel + 1}" }
