@@ -1,7 +1,8 @@
 // A double click or tap that traces.
 import test_tabs { BrowserTab, css, open_blank_tab, open_tab, wait }
 import ./page_helpers {
-  advice_line, cut_power, lit_panels, read_meter, read_panel, read_panels, read_verdicts, type_word,
+  advice_line, cut_power, lit_panels, read_board, read_meter, read_panel, read_panels,
+  read_verdicts, type_word,
 }
 
 with test_tabs
@@ -47,4 +48,60 @@ test "a word can be entered whole after its first letter is traced from the left
 
   expect lit_panels(tab) == [1] and read_panels(tab) == "SUM ... ... ..."
   expect read_meter(tab) == ["1", "$110"]
+}
+
+type Gesture = double_click | two_clicks | three_clicks
+
+// In Closet 20, these letters go to each socket of panel 1, and the last goes to panel 4.
+const ends: List<Text> = [
+  "#letter-3", "#letter-6", "#letter-11", "#letter-0", "#socket-1-1", "#socket-1-2", "#socket-1-3",
+]
+
+test "from either end and over any guess, a double press that traces does what a single one does" {
+  set_time_limit(2m)
+
+  (gesture, end) = (Gesture.all[each(0..Gesture.all.size)], css(ends[each(0..ends.size)]))
+  (typed, is_power_off) = each(("", false), ("z", true), ("sux", false), ("sum", true))
+  (single, double) = (open_tab("/?job=closet-20"), open_tab("/?job=closet-20", browser: "other"))
+  for tab in [single, double] {
+    if is_power_off { cut_power(tab) }
+    type_word(tab, "{typed}/")
+  }
+
+  single.click(end)
+  match gesture {
+    :double_click => double.double_click(end)
+
+    // Some browsers don't count these as a run of clicks.
+    :two_clicks | :three_clicks => for _ in 0..if gesture == :two_clicks { 2 } else { 3 } {
+      double.click(end)
+      wait(400ms)
+    }
+  }
+
+  // The keys bring out any difference in the focus, or in how much of a word has been entered.
+  for keys in ["", "enter", "s u"] {
+    for key in keys.words() {
+      for tab in [single, double] { tab.press(key) }
+    }
+
+    expect read_board(double) == read_board(single) and advice_line(double) == advice_line(single)
+    expect double.stored(:local, "logbook") == single.stored(:local, "logbook")
+  }
+}
+
+test "a later press of the traced letter writes it, and so does a quick press of another" {
+  tab = open_tab("/?job=closet-20")
+  tab.press("/")
+  tab.click(css("#letter-6"))
+  (pause, letter, panel) = each((600ms, "#letter-6", "UU."), (0ms, "#letter-3", "SU."))
+  wait(pause)
+  tab.click(css(letter))
+  expect read_panel(tab, 1) == panel
+}
+
+test "a double click that doesn't trace writes its letter twice" {
+  tab = open_tab("/?job=closet-20")
+  tab.double_click(css("#letter-3"))
+  expect read_panel(tab, 1) == "SS."
 }
