@@ -44,6 +44,8 @@ It's written in Stet, whose pages are experimental. This one has only been tried
   panel it changes nothing.
 - **After a click or tap on a letter on the left, Enter and Space do nothing.** They press a letter
   that you reach by Tab, and `/` then Enter traces.
+- **A double click or tap that traces does just what a single one does.** A press counts as double if
+  it's on the letter or socket that was just traced, within half a second of the last click or tap there.
 
 ## Changing a guess
 
@@ -302,7 +304,7 @@ A handler is the code that answers a key or a click.
 | proofs, golden | The lemmas for advice and fitting, and what each job has shown to players |
 | words, jobs, dealer | The word lists, the jobs, and the code that dealt them |
 | layout, curves | Where the panels are, and the cables' shapes |
-| workbench, screen, keys | The page's state and its handlers |
+| workbench, screen, keys, double_press | The page's state and its handlers |
 | app, and each `_view` | The markup. Its styles are in site/style.css and site/styles |
 
 To deal a line for a file in site/src/jobs, run this. If it takes too long, try another seed.

@@ -3,6 +3,7 @@ import browser
 import icons { Icon }
 import ./advice
 import ./cables_view { Cables }
+import ./double_press
 import ./game { Socket }
 import ./layout { Side }
 import ./screen
@@ -84,8 +85,9 @@ view LeftLetter(cable: Int) {
     class.taken={@goes_to is none and workbench.likely_links.any(link => link.cable == cable)}
     class.known={@goes_to is not none}
     aria-label="{@name}{@state}"
+    on.mousedown={double_press.begin(:left(cable), event)}
     on.mouseup={drop_focus()}
-    on.click={workbench.press_letter(cable)}
+    on.click={if double_press.finish(:left(cable), event) { workbench.press_letter(cable) }}
   >
     "{Char(@letter.char)}"
     if @goes_to is some(to) {
@@ -166,9 +168,6 @@ view RightLetter(socket: Socket) {
     link => workbench.tangle.letters[link.cable].panel
   )
 
-  // If a double click traces the socket, its second half mustn't bring the cursor back here.
-  fn is_repeat(click: PointerEvent) -> Bool { click.click_count > 1 and @known is not none }
-
   fn press() {
     workbench.press_socket(socket)
     if workbench.just_traced?.socket == socket { focus_cursor() }
@@ -184,9 +183,12 @@ view RightLetter(socket: Socket) {
     on.focus={workbench.select(socket)}
     on.mousedown={
       event.stop_propagation()
-      if is_repeat(event) { event.prevent_default() }
+      double_press.begin(:right(socket), event)
+
+      // Taking the focus would bring the cursor back here.
+      if double_press.is_repeat { event.prevent_default() }
     }
-    on.click={if not is_repeat(event) { press() }}
+    on.click={if double_press.finish(:right(socket), event) { press() }}
   >
     {@shown else ""}
   </button>

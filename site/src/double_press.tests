@@ -50,17 +50,29 @@ test "a word can be entered whole after its first letter is traced from the left
   expect read_meter(tab) == ["1", "$110"]
 }
 
-type Gesture = double_click | two_clicks | three_clicks
+test "from either end and over any guess, a double click that traces does what a single one does" {
+  set_time_limit(2m)
 
-// In Closet 20, these letters go to each socket of panel 1, and the last goes to panel 4.
+  expect_same_as_one_click((tab, end) => tab.double_click(end))
+}
+
+test "so do two or three quick clicks that the browser doesn't count as a run" {
+  count = each(2, 3)
+  expect_same_as_one_click(
+    (tab, end) => for _ in 0..count {
+      tab.click(end)
+      wait(400ms)
+    }
+  )
+}
+
+// In Closet 20, these letters go to each socket of panel 1, but for the V, which goes to panel 4.
 const ends: List<Text> = [
   "#letter-3", "#letter-6", "#letter-11", "#letter-0", "#socket-1-1", "#socket-1-2", "#socket-1-3",
 ]
 
-test "from either end and over any guess, a double press that traces does what a single one does" {
-  set_time_limit(2m)
-
-  (gesture, end) = (Gesture.all[each(0..Gesture.all.size)], css(ends[each(0..ends.size)]))
+fn expect_same_as_one_click(press: fn(BrowserTab, Str)) {
+  end = css(ends[each(0..ends.size)])
   (typed, is_power_off) = each(("", false), ("z", true), ("sux", false), ("sum", true))
   (single, double) = (open_tab("/?job=closet-20"), open_tab("/?job=closet-20", browser: "other"))
   for tab in [single, double] {
@@ -69,15 +81,7 @@ test "from either end and over any guess, a double press that traces does what a
   }
 
   single.click(end)
-  match gesture {
-    :double_click => double.double_click(end)
-
-    // Some browsers don't count these as a run of clicks.
-    :two_clicks | :three_clicks => for _ in 0..if gesture == :two_clicks { 2 } else { 3 } {
-      double.click(end)
-      wait(400ms)
-    }
-  }
+  press(double, end)
 
   // The keys bring out any difference in the focus, or in how much of a word has been entered.
   for keys in ["", "enter", "s u"] {
