@@ -1,5 +1,7 @@
-import test_tabs { open_tab }
-import ./page_helpers { advice_line, open_office, read_board, read_panel, type_word }
+import test_tabs { BrowserTab, css, open_tab }
+import ./page_helpers {
+  advice_line, is_unpowered, open_office, open_unpowered, read_board, read_panel, type_word,
+}
 
 with test_tabs
 
@@ -20,4 +22,28 @@ test "every editing key does the same for someone who's holding Shift" {
   plain.press(command.keys)
   shifted.press("shift+{command.keys}")
   expect read_board(shifted) == read_board(plain) and advice_line(shifted) == advice_line(plain)
+}
+
+fn hold(tab: BrowserTab, key: Str, repeats: Int) {
+  tab.key_down(key)
+  for _ in 0..repeats { tab.key_repeat(key) }
+  tab.key_up(key)
+}
+
+test "a held Escape closes a dialog or puts down the probe, and only the next press clears the word" {
+  tab = open_unpowered("closet-20")
+  type_word(tab, "sum")
+  tab.click(each("How to play", "Closet 20", "Restore the power", "Trace a cable · $10"))
+  expect tab.count(css("dialog, .board.probing")) == 1
+  hold(tab, "escape", 3)
+  expect tab.count(css("dialog, .board.probing")) == 0 and read_panel(tab, 1) == "SUM"
+  tab.press("escape")
+  expect read_panel(tab, 1) == "..." and is_unpowered(tab)
+}
+
+test "a held Backspace empties the panel" {
+  tab = open_unpowered("closet-20")
+  type_word(tab, "sum")
+  hold(tab, "backspace", 2)
+  expect read_panel(tab, 1) == "..."
 }
