@@ -1,4 +1,4 @@
-import test_tabs { BrowserTab, css, open_tab }
+import test_tabs { BrowserTab, css, open_tab, wait }
 import ./page_helpers {
   advice_line, is_unpowered, open_office, open_unpowered, read_board, read_panel, type_word,
 }
@@ -46,4 +46,37 @@ test "a held Backspace empties the panel" {
   type_word(tab, "sum")
   hold(tab, "backspace", 2)
   expect read_panel(tab, 1) == "..."
+}
+
+test "however long it's held, Escape is one press, and each repeat of another editing key is one more" {
+  (held, pressed) = (open_office(), open_tab("/?job=office-1", browser: "other"))
+  named_keys = commands.filter(it => it.id != :probe)
+  (key, repeats) = (named_keys[each(0..named_keys.size)].keys, each(1, 6))
+  (typed, has_shift) = (each("ph", "phew/"), each(false, true))
+  dialog = if key == "escape" { each("", "How to play", "Office 1") } else { "" }
+  for tab in [held, pressed] {
+    type_word(tab, typed)
+    if dialog != "" { tab.click(dialog) }
+    if has_shift { tab.key_down("shift") }
+  }
+
+  hold(held, key, repeats)
+  for _ in 0..if key == "escape" { 1 } else { 1 + repeats } { pressed.press(key) }
+  expect held.screen() == pressed.screen() and read_board(held) == read_board(pressed)
+}
+
+// Stet drops a click on a control that the first half of a double click has uncovered.
+test "a double click that closes a dialog doesn't press the letter beneath, and nor does Enter" {
+  set_time_limit(2m)
+
+  tab = open_unpowered("closet-20")
+  type_word(tab, "sum")
+  letter = tab.bounding_box(css("#letter-0"))
+  tab.click(each("How to play", "Closet 20"))
+  wait(1s)
+  dialog = tab.bounding_box(css("dialog"))
+  tab.point_at(css("dialog"), letter.x + 20.0 - dialog.x, letter.y + 20.0 - dialog.y)
+  tab.double_click(css("dialog"))
+  tab.press("enter")
+  expect tab.count(css("dialog")) == 0 and read_panel(tab, 1) == "SUM"
 }
