@@ -46,6 +46,7 @@ It's written in Stet, whose pages are experimental. This one has only been tried
   that you reach by Tab, and `/` then Enter traces.
 - **A double click or tap that traces does just what a single one does.** A press counts as double if
   it's on the letter or socket that was just traced, within half a second of the last click or tap there.
+- **Escape acts once for each press,** however long it's held. Backspace and the arrows repeat.
 
 ## Changing a guess
 

@@ -24,7 +24,11 @@ pub fn press(event: KeyEvent) {
     workbench.write(Mark { char })
   } else {
     // Someone who types capitals keeps Shift held.
-    run(@listener.press(KeyEvent { ..event, shift: false }, commands) else return)
+    action = @listener.press(KeyEvent { ..event, shift: false }, commands) else return
+
+    // The press may have closed a dialog or put down the probe, and a repeat would clear the word.
+    if action == :cancel and event.repeat { return }
+    run(action)
   }
 
   focus_cursor()
