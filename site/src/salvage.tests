@@ -1,6 +1,8 @@
 import sim
 import test_tabs { BrowserTab, css, open_blank_tab }
-import ./page_helpers { is_lit, read_meter, read_panel, type_word }
+import ./page_helpers {
+  advice_line, is_lit, is_unpowered, lit_panels, read_meter, read_panel, read_panels, type_word,
+}
 
 with test_tabs
 
@@ -154,4 +156,44 @@ test "damage elsewhere leaves a job its power off and its letters" {
 test "a saved letter that couldn't have been typed is a blank" {
   tab = open_with(unpowered_book.replace("CHEWDE..........", each("Cé7DE", "C<.wDE..........XYZ")))
   expect read_panel(tab, 1) == "C..." and read_panel(tab, 2) == "DE.."
+}
+
+const won_book = `{"moves":{"closet-1":[{"plug":[0,"DAY"]}],"closet-20":[{"plug":[0,"SUM"]},{"plug":[1,"RAY"]},{"plug":[2,"ASK"]},{"plug":[3,"VET"]}]},"last_job":"closet-20"}`
+
+test "an undamaged save opens with no notice" {
+  tab = open_with(won_book)
+  expect advice_line(tab).ends_with("You earned $120.") and not shows_notice(tab)
+  tab.visit("/?job=closet-1")
+  expect read_panel(tab, 1) == "DAY" and is_lit(tab, 1) and not shows_notice(tab)
+}
+
+test "an unknown field, job or word is damage, and the rest of the save is kept" {
+  (whole, damaged, closet_20, lit, closet_1) = each(
+    (`"moves"`, `"mxves"`, "... ... ... ...", 0, "..."),
+    (`"closet-20":`, `"clxset-20":`, "... ... ... ...", 0, "DAY"),
+    (`"ASK"`, `"AxK"`, "SUM RAY ... ...", 2, "DAY"),
+  )
+  saved = won_book.replace(whole, damaged)
+  tab = open_with(saved)
+  expect shows_notice(tab) and tab.is_visible("Closet 20")
+  expect read_panels(tab) == closet_20 and lit_panels(tab).size == lit
+  type_word(tab, "/")
+  tab.press("enter")
+  expect tab.stored(:local, "logbook.unread") == saved
+  tab.reload()
+  expect not shows_notice(tab) and read_meter(tab) == ["1", "$110"]
+  tab.visit("/?job=closet-1")
+  expect read_panel(tab, 1) == closet_1
+}
+
+test "letters under an unknown name are lost, and the power stays off once that's dismissed" {
+  saved = `{"moves":{"closet-20":["cut_power"]},"last_job":"closet-20","pxncilled":{"closet-20":"SUM........."}}`
+  tab = open_with(saved)
+  expect shows_notice(tab) and is_unpowered(tab)
+  expect read_panels(tab) == "... ... ... ..." and read_meter(tab) == ["0", "$170"]
+  tab.click("Dismiss")
+  expect not shows_notice(tab) and is_unpowered(tab)
+
+  mended = open_with(saved.replace("pxncilled", "pencilled"))
+  expect read_panel(mended, 1) == "SUM" and not shows_notice(mended)
 }
