@@ -3,6 +3,9 @@ import json { RawJson }
 import ./jobs { Room, jobs_in }
 import ./logbook { Logbook, Move }
 
+// Whether every part of the text can be read.
+pub fn is_whole(text: Str) -> Bool { json.try_decode<Logbook>(text) is not none }
+
 // Each job keeps its moves up to the first that can't be read. Any later ones would be played on a
 // different game, and might show other cables than they did.
 pub fn read(text: Str) -> Logbook? {

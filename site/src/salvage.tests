@@ -99,6 +99,10 @@ const unreadable_moves: List<Text> = [
   `{"trace":{"left":1.5}}`,
   `{"a":1,"a":2}`,
   `{"office-1":[{"trace":{"left":1}}],"last_job":"office-2"}`,
+  // These have a word that isn't in the list.
+  `{"plug":[0,"DxY"]}`,
+  `{"plug":[0,"DYA"]}`,
+  `{"plug_all":["BAT","WET","HUM",""]}`,
   // These aren't even JSON.
   `{"plug":[0,DAY]}`,
   `{"plug":[0,"DAY]}`,
@@ -155,7 +159,7 @@ test "damage elsewhere leaves a job its power off and its letters" {
 
 test "a saved letter that couldn't have been typed is a blank" {
   tab = open_with(unpowered_book.replace("CHEWDE..........", each("Cé7DE", "C<.wDE..........XYZ")))
-  expect read_panel(tab, 1) == "C..." and read_panel(tab, 2) == "DE.."
+  expect read_panel(tab, 1) == "C..." and read_panel(tab, 2) == "DE.." and shows_notice(tab)
 }
 
 const won_book = `{"moves":{"closet-1":[{"plug":[0,"DAY"]}],"closet-20":[{"plug":[0,"SUM"]},{"plug":[1,"RAY"]},{"plug":[2,"ASK"]},{"plug":[3,"VET"]}]},"last_job":"closet-20"}`

@@ -1,5 +1,4 @@
 // The job that's open, and all that the player can do to it.
-import json
 import router
 import storage
 import ./advice
@@ -301,5 +300,5 @@ fn look_for_damage() {
 // The saved text, if it can't be read whole.
 fn find_damage() -> Text? {
   text = try Storage.get(:local, storage_key)
-  if json.try_decode<Logbook>(text) is none { text } else { none }
+  if salvage.is_whole(text) { none } else { text }
 }
