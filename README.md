@@ -34,6 +34,9 @@ It's written in Stet, whose pages are experimental. This one has only been tried
 - **A killed browser or full storage may lose the latest moves.**
 - **What you learn before cutting the power is yours to keep,** such as that a word is a dead end.
 - **After a word lights, tapping another copy of its traced ending's letter begins the next word.**
+- **A trace ignores pencilled words,** and may rule out an answer that they were part of.
+- **Damage to a save may go unnoticed if what's left can be read,** as when SUM becomes SUN.
+- **The notice of damage may return until a move is saved.**
 
 "Changing a guess" and "Traced letters" give the limits on entering a word.
 
@@ -139,11 +142,20 @@ A saved move that can't be read costs its own job that move and the later ones. 
 moves and every other job are kept, even if the text is no longer JSON. If nothing can be read, all
 jobs start afresh. Either way, the page says that some saved progress couldn't be read.
 
+A move with a word that isn't in the list can't be read. A save is also damaged if it names a field
+or a job that the page doesn't know. What's under that name is lost, and the rest is kept.
+
 Cutting and restoring the power are moves, so a job that loses its restoring has the power off again.
-Saved letters that can't be read cost only their own job's letters.
+Saved letters that can't be read cost only their own job's letters. They're damaged unless there's
+one capital or dot for each socket, and any other character is taken as a blank.
 
 The next save, which is a move or a job that's picked, keeps the old text aside in the browser's
-storage as `logbook.unread`. Later visits then don't repeat the notice.
+storage as `logbook.unread`. Once a move is saved, later visits don't repeat the notice.
+
+These must always hold:
+
+- Every undamaged save opens as before, with no notice.
+- If any part of a save can't be read, you're told.
 
 ## The rules that it keeps
 

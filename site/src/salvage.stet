@@ -4,11 +4,16 @@ import ./jobs { Room, jobs_in }
 import ./logbook { Logbook, Move }
 
 // Whether every part of the text can be read.
-pub fn is_whole(text: Str) -> Bool { json.try_decode<Logbook>(text) is not none }
+pub fn is_whole(text: Str) -> Bool {
+  book = json.decode_strict<Logbook>(text) catch _ { return false }
+  book.known_part() == book
+}
+
+pub fn read(text: Str) -> Logbook? { decode_what_is_left(text).known_part() }
 
 // Each job keeps its moves up to the first that can't be read. Any later ones would be played on a
 // different game, and might show other cables than they did.
-pub fn read(text: Str) -> Logbook? {
+fn decode_what_is_left(text: Str) -> Logbook {
   if json.try_decode<Logbook>(text) is some(whole) { return whole }
   fields = members(text, ["moves", "last_job", "pencilled"])
   ids = Room.all.flat_map(room => jobs_in(room)).map(job => job.id())

@@ -182,6 +182,7 @@ test "in any session, nothing shown is contradicted, and any answer that's left 
 
   for at, tab in copy session.tabs {
     session.look(at)
+    expect tab.count(css(".damage")) == 0
     expect tab.texts(css(".lit .socket")).join("") == answer.map(patch => patch.word).join("")
     expect read_meter(tab) == ["{session.trace_count}", "${pay}"]
     expect advice_line(tab).ends_with("You earned ${pay}.")

@@ -90,7 +90,7 @@ test "with the power off, only a whole answer lights, and four other words show 
 
   answer = sim.one_of(answers)
   for to in 0..4 { retype(tab, to, answer[to].word) }
-  expect lit_panels(tab).size == 4
+  expect lit_panels(tab).size == 4 and tab.count(css(".damage")) == 0
   expect read_meter(tab) == ["{trace_count}", "${40 * job.room.word_size - 10 * trace_count + 50}"]
 }
 
