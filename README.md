@@ -51,6 +51,11 @@ It's written in Stet, whose pages are experimental. This one has only been tried
   it's on the letter or socket that was just traced, within half a second of the last click or tap there.
 - **Escape acts once for each press,** however long it's held. Backspace and the arrows repeat.
 
+This must always hold:
+
+- Choosing a panel, a double click that traces, and closing a dialog never change your pencilled
+  letters, except in the socket that's traced.
+
 ## Changing a guess
 
 A socket is open if its cable hasn't been traced or combed. When every socket of a dark panel holds
@@ -248,6 +253,8 @@ A handler is the code that answers a key or a click.
   nothing else restores it.
 - **Guessing is free.** A trace is only recorded with the probe in hand, by pressing a cable's end.
   That one press buys just one trace is only tested.
+- **Choosing a panel outside its sockets changes no pencilled letter,** records no move, and leaves
+  the probe as it was. That it goes to the start of the word is only tested.
 - **Typing a letter or erasing puts the probe down,** in a job that isn't yet won. Tapping a letter
   with the probe in hand traces it.
 - **Every full panel is tried.** After each letter that you enter, the word in each full panel is
@@ -294,7 +301,11 @@ A handler is the code that answers a key or a click.
 - Saving the pencilled letters, two tabs that differ on them or on the power, and when "Next job"
   cuts the power.
 - All of "Damaged saves", with several kinds of unreadable move in drawn places, which come before
-  the page opens or while it's open.
+  the page opens or while it's open. A stray character is tried at every place in one save, and every
+  job's own save is read back whole.
+- All of "Clicks, taps and keys". Clicks are tried all round each panel, a double press is compared
+  with a single one from both ends, and a held key with one that's pressed. test/fingertip.py checks
+  that a wide finger on a panel's number isn't taken for one on a socket.
 - In light and dark high-contrast themes, the board looks as it ordinarily does. test/high_contrast.py
   compares pictures, with Chromium's emulation of forced colors.
 - A right word is never left dark with the power on, nor a whole answer with it off. The page tests
