@@ -37,6 +37,8 @@ It's written in Stet, whose pages are experimental. This one has only been tried
 - **A trace ignores pencilled words,** and may rule out an answer that they were part of.
 - **Damage to a save may go unnoticed if what's left can be read,** as when SUM becomes SUN.
 - **The notice of damage may return until a move is saved.**
+- **A saved move that can be read but does nothing brings no notice.**
+- **An Escape that's already held may close a dialog that's then opened by mouse.**
 
 "Changing a guess" and "Traced letters" give the limits on entering a word.
 
