@@ -1,8 +1,8 @@
 // The words that joined the list after the jobs were dealt, and after games had been saved.
-import test_tabs { BrowserTab, css, open_blank_tab, open_tab }
+import test_tabs { css, open_tab }
 import ./page_helpers {
-  advice_line, cut_power, enter_words, lit_panels, open_unpowered, read_meter, read_panel,
-  read_panels, read_verdicts, trace_socket,
+  advice_line, cut_power, enter_words, lit_panels, open_saved, open_unpowered, read_meter,
+  read_panel, read_panels, read_verdicts, trace_socket,
 }
 
 with test_tabs
@@ -73,13 +73,6 @@ test "an answer with an added word wins after a trace that it agrees with" {
   enter_words(tab, "lay - toy lot")
   expect advice_line(tab) == "Untangled with 1 trace. You earned $110."
   expect tab.count(css(".earned")) == 2
-}
-
-fn open_saved(saved: Str) -> BrowserTab {
-  tab = open_blank_tab()
-  tab.store(:local, "logbook", saved)
-  tab.visit("/")
-  tab
 }
 
 // The first two moves leave FAME BALE. With LAMA in the list they also leave BEEF LAMA, which is

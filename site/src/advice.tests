@@ -1,13 +1,11 @@
-import ./helpers { sample_game, socket }
+import ./helpers { sample_game, socket, type_letters }
 import ./pencil { Mark }
 
-fn pencilled(game: Game, letters: Str) -> Pencil {
+fn fault_in(game: Game, letters: Str) -> Fault? {
   var pencil = Pencil()
-  for char in letters.bytes { pencil.write(game, Mark { char }) }
-  pencil
+  type_letters(edit pencil, game, letters)
+  find_fault(game, pencil)
 }
-
-fn fault_in(game: Game, letters: Str) -> Fault? { find_fault(game, pencilled(game, letters)) }
 
 // The first panel takes two letters from SLIM and two from LOCK.
 test "each kind of mistake is told apart" {
@@ -54,7 +52,7 @@ test "a letter that's in two words comes from the one that was tapped, while tha
   var pencil = Pencil()
   pencil.write(game, Mark { char: 'L', tapped: 4 })
   expect likely_links(game, pencil)?.map(link => link.cable) == [4]
-  for char in "CK".bytes { pencil.write(game, Mark { char }) }
+  type_letters(edit pencil, game, "CK")
   expect likely_links(game, pencil)?.map(link => link.cable) == [1, 6, 7]
 }
 

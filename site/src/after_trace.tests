@@ -3,8 +3,8 @@ import sim
 import test_tabs { BrowserTab, css, open_tab }
 import ./jobs { Job }
 import ./page_helpers {
-  advice_line, is_lit, open_office, read_board, read_meter, read_panel, return_to_window, trace_end,
-  type_word,
+  advice_line, is_lit, open_office, press_socket, read_board, read_meter, read_panel,
+  return_to_window, trace_end, trace_socket, type_word,
 }
 import ./tangle { Panel }
 
@@ -74,6 +74,8 @@ test "a click, a double click or a touch traces as Enter does" {
 
 type Filling = empty | full | any_sockets
 
+const pressing_keys: List<Text> = ["enter", "space"]
+
 test "after any trace in an empty or full panel, the panel holds the word that's entered" (
   job: Job,
   panel: Panel,
@@ -86,7 +88,9 @@ test "after any trace in an empty or full panel, the panel holds the word that's
   letters = List.filled_by(size, place => place + 1)
   traced = sim.one_of(letters)
   var open = letters.filter(letter => letter != traced)
-  if Sim.below(2) == 0 { trace_by_key(tab, number, open.remove(Sim.below(open.size))) }
+  if Sim.below(2) == 0 {
+    trace_socket(tab, number, open.remove(Sim.below(open.size)), key: sim.one_of(pressing_keys))
+  }
 
   // The panel is pencilled with a letter that isn't on the left, so that it stays dark.
   on_left = tab.texts(css(".letter"))
@@ -98,8 +102,8 @@ test "after any trace in an empty or full panel, the panel holds the word that's
     :any_sockets => (open + [traced]).filter(_ => Sim.below(2) == 0)
   }
 
-  for letter in pencilled { tab.press_in(css("#socket-{number}-{letter}"), stray) }
-  trace_by_key(tab, number, traced)
+  for letter in pencilled { press_socket(tab, number, letter, key: stray) }
+  trace_socket(tab, number, traced, key: sim.one_of(pressing_keys))
   shown = read_panel(tab, number)
   expect open.all(letter => shown[letter - 1] == if pencilled.has(letter) { stray[0] } else { '.' })
 
@@ -109,7 +113,7 @@ test "after any trace in an empty or full panel, the panel holds the word that's
 
   before = read_board(tab)
   return_to_window(tab)
-  tab.press(sim.one_of(["enter", "space"]))
+  tab.press(sim.one_of(pressing_keys))
   expect read_board(tab) == before
   if not is_at_start { return }
 
@@ -124,9 +128,4 @@ test "after any trace in an empty or full panel, the panel holds the word that's
     expect read_panel(tab, other)
       == if other == number { word.utf8_lossy() } else { ".".repeat(size) }
   }
-}
-
-fn trace_by_key(tab: BrowserTab, panel: Int, letter: Int) {
-  tab.press("/")
-  tab.press_in(css("#socket-{panel}-{letter}"), sim.one_of(["enter", "space"]))
 }

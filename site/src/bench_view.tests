@@ -1,5 +1,7 @@
 import test_tabs { css }
-import ./page_helpers { advice_line, open_office, read_meter, read_panel, trace_end, type_word }
+import ./page_helpers {
+  advice_line, is_probing, open_office, read_meter, read_panel, trace_end, type_word,
+}
 
 with test_tabs
 
@@ -29,7 +31,7 @@ test "a cable that's already known costs nothing, and the probe waits for anothe
   tab = open_office()
   type_word(tab, "chew")
   trace_end(tab, "C of CHEF, goes to panel 1")
-  expect read_meter(tab) == ["0", "$160"] and tab.count(css(".board.probing")) == 1
+  expect read_meter(tab) == ["0", "$160"] and is_probing(tab)
 }
 
 test "the probe can be put down without paying" {

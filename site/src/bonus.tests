@@ -1,8 +1,8 @@
 // The pay for a job that's won with the power off, and the job that follows it.
-import test_tabs { css, open_blank_tab, wait }
+import test_tabs { css, wait }
 import ./page_helpers {
-  advice_line, cut_power, enter_words, is_unpowered, lit_panels, open_unpowered, read_meter,
-  read_panel, restore_power, trace_socket, type_word,
+  advice_line, cut_power, enter_words, is_unpowered, lit_panels, open_saved, open_unpowered,
+  read_meter, read_panel, restore_power, shows_notice, trace_socket, type_word,
 }
 
 with test_tabs
@@ -80,14 +80,10 @@ test "a job that's picked from the board keeps its power" {
 }
 
 test "a game that an earlier release saved has its power on, and may have it cut" {
-  tab = open_blank_tab()
-  tab.store(
-    :local,
-    "logbook",
-    `{"moves":{"closet-1":[{"plug":[0,"DAY"]}],"office-1":[{"trace":{"right":{"panel":0,"place":0}}}]},"last_job":"office-1"}`,
+  tab = open_saved(
+    `{"moves":{"closet-1":[{"plug":[0,"DAY"]}],"office-1":[{"trace":{"right":{"panel":0,"place":0}}}]},"last_job":"office-1"}`
   )
-  tab.visit("/")
-  expect tab.count(css(".damage")) == 0 and not is_unpowered(tab)
+  expect not shows_notice(tab) and not is_unpowered(tab)
   expect read_panel(tab, 1) == "C..." and read_meter(tab) == ["1", "$150"]
   cut_power(tab)
   expect read_panel(tab, 1) == "C..." and read_meter(tab) == ["1", "$200"]

@@ -1,7 +1,7 @@
 // Choosing a panel by a click or a tap outside its sockets.
 import test_tabs { BrowserTab, css, open_tab, wait }
 import ./page_helpers {
-  advice_line, click_socket, cut_power, enter_words, is_lit, lit_panels, open_office,
+  advice_line, click_socket, cut_power, enter_words, is_lit, is_probing, lit_panels, open_office,
   open_unpowered, press_socket, read_board, read_meter, read_panels, read_verdicts, trace_socket,
   type_word,
 }
@@ -28,11 +28,12 @@ test "choosing a panel keeps the probe in hand, and a lit panel can't be chosen"
 
   tab.click("Trace a cable · $10")
   tab.click(css("#panel-4 .name"))
-  expect tab.count(css(".probing #panel-4.chosen")) == 1 and read_meter(tab) == ["0", "$120"]
+  expect is_probing(tab) and tab.count(css("#panel-4.chosen")) == 1
+  expect read_meter(tab) == ["0", "$120"]
 
   before = read_board(tab)
   tab.click(css("#panel-2 .name"))
-  expect read_board(tab) == before and tab.count(css(".board.probing")) == 1
+  expect read_board(tab) == before and is_probing(tab)
 
   each(click_socket(tab, 4, 1), tab.press("enter"))
   expect read_panels(tab) == "... RAY ... V.." and read_meter(tab) == ["1", "$110"]
@@ -49,8 +50,8 @@ test "a click anywhere outside a panel's sockets goes to the start of its word, 
   enter_words(tab, "phew deep")
   press_socket(tab, 3, 2)
   type_word(tab, "e")
-  is_probing = each(true, false)
-  if is_probing { tab.press("/") }
+  has_probe = each(true, false)
+  if has_probe { tab.press("/") }
   (letters, meter) = (read_panels(tab), read_meter(tab))
   for number in 1..=4 {
     panel = css("#panel-{number}")
@@ -62,7 +63,7 @@ test "a click anywhere outside a panel's sockets goes to the start of its word, 
       tab.pointer_down()
       tab.pointer_up()
       expect read_panels(tab) == letters and read_meter(tab) == meter
-      expect tab.count(css(".board.probing")) == if is_probing { 1 } else { 0 }
+      expect is_probing(tab) == has_probe
       expect tab.is_focused(css(".cursor"))
       if is_lit(tab, number) {
         expect read_board(tab) == before

@@ -1,8 +1,8 @@
 // What the page says of the player's words while the power is off.
 import test_tabs { BrowserTab, css }
 import ./page_helpers {
-  advice_line, enter_words, lit_panels, open_unpowered, press_socket, read_panel, read_verdicts,
-  trace_socket, type_word,
+  advice_line, enter_words, lit_panels, open_unpowered, press_letter, press_socket, read_panel,
+  read_verdicts, trace_socket, type_word,
 }
 
 with test_tabs
@@ -90,10 +90,10 @@ test "a traced letter keeps its own mark" {
 
 test "the marks follow the letters that were tapped, and a marked letter can still be tapped" {
   tab = open_unpowered("office-1")
-  for cable in [4, 5, 14, 12] { tab.press_in(css("#letter-{cable}"), "enter") }
+  for cable in [4, 5, 14, 12] { press_letter(tab, cable) }
   expect read_marks(tab) == "....11......1.1."
   press_socket(tab, 2, 1)
-  tab.press_in(css("#letter-14"), "enter")
+  press_letter(tab, 14)
   expect read_panel(tab, 2) == "E..." and tab.count(css("#letter-14.taken")) == 1
 }
 

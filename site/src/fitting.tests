@@ -1,11 +1,9 @@
 import sim
 import ./helpers { socket }
 import ./jobs { Job }
-import ./logbook
+import ./logbook { unplayed }
 
-fn job_game(id: Str) -> Game {
-  logbook.unplayed(Job.from_id(id) else panic("there's no such job"))
-}
+const office_1 = Job { room: :office, number: 1 }
 
 // A dash is a panel that isn't full.
 fn guess_of(text: Str) -> Guess {
@@ -18,7 +16,7 @@ fn guess_of(text: Str) -> Guess {
 }
 
 test "a word fits if it's in the list and keeps to the bundles and traces, answer or not" {
-  var game = job_game("office-1")
+  var game = unplayed(office_1)
   expect fits(game, guess_of("CHEW"), 0) and fits(game, guess_of("PHEW"), 0)
   expect not fits(game, guess_of("CHEF"), 0) and not fits(game, guess_of("HECW"), 0)
   game.trace(:right(socket(0, 0)))
@@ -26,13 +24,14 @@ test "a word fits if it's in the list and keeps to the bundles and traces, answe
 }
 
 test "a word doesn't fit if it needs a cable that's traced to another panel" {
-  var game = job_game("office-1")
+  var game = unplayed(office_1)
   game.trace(:right(socket(1, 3)))
   expect not fits(game, guess_of("PHEW"), 0)
 }
 
 test "the clash has the fewest panels, and then the lowest" {
-  (closet, first, third) = (job_game("closet-1"), job_game("office-1"), job_game("office-3"))
+  closet = unplayed(Job { room: :closet, number: 1 })
+  (first, third) = (unplayed(office_1), unplayed(Job { room: :office, number: 3 }))
   expect find_clash(closet, guess_of("BAD FLY RUB DAB")) == [0, 3]
   expect find_clash(closet, guess_of("BAD FLY RUB DAY")) is none
   expect find_clash(third, guess_of("CASE - NONE -")) is none
@@ -42,7 +41,7 @@ test "the clash has the fewest panels, and then the lowest" {
 }
 
 test "a word that doesn't fit is in no clash, and hides none" {
-  game = job_game("office-1")
+  game = unplayed(office_1)
   expect find_clash(game, guess_of("HECW DEEP FERN WILD")) is none
   expect find_clash(game, guess_of("PHEW PEDE FERN -")) == [0, 2]
 }
@@ -78,7 +77,7 @@ test "fits, clashes and wins agree with trying every cable in every socket" (
 ) {
   set_time_limit(2m)
 
-  var game = logbook.unplayed(job)
+  var game = unplayed(job)
   choices =
     List.filled_by(4, to => solver.patches(game.tangle, to, words.built_in).map(it => it.word))
   answer = sim.one_of(solver.solve(game.tangle, words.built_in))

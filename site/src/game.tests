@@ -2,6 +2,7 @@ import codec
 import sha256
 import ./helpers { jobs_with_added_answers, ring_game, sample_game, socket }
 import ./jobs { Job, Room, jobs_in, jobs_per_room }
+import ./logbook
 
 fn play(edit game: Game, answer: Str) {
   for to, word in answer.words().list() { game.plug(to, word) }
@@ -193,7 +194,7 @@ test "every job has the answers and shows the cables that saved games rely on" {
 // The job's id, a hash of its tangle, its answers in order and what they show, and their words.
 // Answers that are omitted are still in the game that's played.
 fn fingerprint(job: Job, omits_added: Bool = false) -> Text {
-  unplayed = Game.start(job.tangle()) else panic("{job.id()} has no answer")
+  unplayed = logbook.unplayed(job)
   var answers = List<Text>()
   var facts: List<Text> = [jobs.write_line(unplayed.tangle), trace_all(unplayed)]
   listed = if omits_added { without_added_answers(unplayed) } else { unplayed }
@@ -239,7 +240,7 @@ test "any moves that were saved before the words were added show the cables that
 
   id = jobs_with_added_answers[each(0..jobs_with_added_answers.size)]
   job = Job.from_id(id) else panic("{id} isn't a job")
-  unplayed = Game.start(job.tangle()) else panic("{id} has no answer")
+  unplayed = logbook.unplayed(job)
   var waiting: List<(Game, Game)> = [(without_added_answers(unplayed), unplayed)]
   var seen = Set<Position>()
   while waiting.pop() is some((then, now)) {

@@ -1,4 +1,6 @@
+// Helpers for tests of the rules. Panels and places count from 0 here, as they do in the program.
 import ./game { Game, Socket }
+import ./pencil { Mark, Pencil }
 import ./tangle { Tangle }
 
 // Each right-hand panel takes two letters from the panel opposite, and two from the next one down.
@@ -17,3 +19,7 @@ pub const jobs_with_added_answers: List<Text> = [
 ]
 
 pub fn socket(panel: Int, place: Int) -> Socket { Socket { panel, place } }
+
+pub fn type_letters(edit pencil: Pencil, game: Game, letters: Str) {
+  for char in letters.bytes { pencil.write(game, Mark { char }) }
+}

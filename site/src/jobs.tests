@@ -1,6 +1,6 @@
 import ./dealer
-import ./game { Game }
 import ./helpers { jobs_with_added_answers }
+import ./logbook
 import ./solver
 import ./words
 
@@ -27,7 +27,7 @@ test "every answer to every job wins from any first panel, and each panel is com
   set_time_limit(3m)
 
   for job in jobs_in(each(Room.closet, Room.office, Room.exchange)) {
-    unplayed = Game.start(job.tangle()) else panic("{job.id()} has no answer")
+    unplayed = logbook.unplayed(job)
     for answer in solver.solve(job.tangle(), words.built_in) {
       for first in 0..4 {
         var game = copy unplayed

@@ -1,6 +1,7 @@
 import test_tabs { BrowserTab, css, open_tab, wait }
 import ./page_helpers {
-  advice_line, is_unpowered, open_office, open_unpowered, read_board, read_panel, type_word,
+  advice_line, is_probing, is_unpowered, open_office, open_unpowered, read_board, read_panel,
+  type_word,
 }
 
 with test_tabs
@@ -34,9 +35,9 @@ test "a held Escape closes a dialog or puts down the probe, and only the next pr
   tab = open_unpowered("closet-20")
   type_word(tab, "sum")
   tab.click(each("How to play", "Closet 20", "Restore the power", "Trace a cable · $10"))
-  expect tab.count(css("dialog, .board.probing")) == 1
+  expect (tab.count(css("dialog")), is_probing(tab)) is (1, false) | (0, true)
   hold(tab, "escape", 3)
-  expect tab.count(css("dialog, .board.probing")) == 0 and read_panel(tab, 1) == "SUM"
+  expect tab.count(css("dialog")) == 0 and not is_probing(tab) and read_panel(tab, 1) == "SUM"
   tab.press("escape")
   expect read_panel(tab, 1) == "..." and is_unpowered(tab)
 }

@@ -1,8 +1,8 @@
 // Clicks and taps on the letters on the left, and the keys that come after them.
-import test_tabs { BrowserTab, css, open_tab, role, wait }
+import test_tabs { css, open_tab, role, wait }
 import ./page_helpers {
-  cut_power, open_office, read_board, type_word, open_unpowered, read_meter, read_panel,
-  read_verdicts, trace_end,
+  cut_power, is_probing, open_office, open_unpowered, read_board, read_meter, read_panel,
+  read_verdicts, trace_end, type_word,
 }
 
 with test_tabs
@@ -26,8 +26,6 @@ test "Enter and Space press a letter that's reached by Tab" {
   tab.press(each("enter", "space"))
   expect read_panel(tab, 1) == "S.." and tab.is_focused(css("#letter-3"))
 }
-
-fn is_probing(tab: BrowserTab) -> Bool { tab.count(css(".board.probing")) == 1 }
 
 test "after any click or tap on the left, Enter and Space do nothing, whatever had the focus" {
   set_time_limit(3m)

@@ -52,7 +52,7 @@ test "wherever the keys have led, a pause leaves the letters and the cursor as t
       :letter => tab.press(sim.one_of(tab.texts(css(".chosen .socket.known")) + ["Q"]))
       :fill_panel => while tab.count(css(".cursor")) == 1 { tab.press("z") }
       :command => tab.press(sim.one_of(keys.commands.filter(it => it.id != :probe)).keys)
-      :trace => trace_by_keys(tab)
+      :trace => trace_at_cursor(tab)
     }
   }
 
@@ -79,7 +79,7 @@ fn look_at_dialog(tab: BrowserTab, button: Str) {
 }
 
 // As the help says, Enter picks a cable once the probe is in hand.
-fn trace_by_keys(tab: BrowserTab) {
+fn trace_at_cursor(tab: BrowserTab) {
   count = read_meter(tab)[0].to_int() else panic("the meter shows no count")
   for key in ["/", "enter"] { tab.press(key) }
   expect read_meter(tab)[0] == "{count + 1}"

@@ -1,8 +1,4 @@
-import ./helpers { sample_game, socket }
-
-fn type_letters(edit pencil: Pencil, game: Game, letters: Str) {
-  for char in letters.bytes { pencil.write(game, Mark { char }) }
-}
+import ./helpers { sample_game, socket, type_letters }
 
 fn first_panel(pencil: Pencil, game: Game) -> Text {
   List.filled_by(4, place => "{Char(pencil.char_at(game, socket(0, place)) else '_')}").join("")

@@ -1,8 +1,8 @@
 // Cutting the power, winning without it, and restoring it.
 import test_tabs { css, open_blank_tab, wait }
 import ./page_helpers {
-  advice_line, cut_power, enter_words, is_unpowered, lit_panels, open_office, open_unpowered,
-  read_board, read_meter, read_panel, read_panels, restore_power, trace_socket, type_word,
+  cut_power, enter_words, is_unpowered, lit_panels, open_office, open_unpowered, read_board,
+  read_meter, read_panel, read_panels, restore_power, trace_socket, type_word,
 }
 
 with test_tabs

@@ -4,10 +4,12 @@ import test_tabs { BrowserTab, css, open_tab }
 import ./game { Game, Socket }
 import ./jobs { Job }
 import ./keys
-import ./tangle { Panel }
+import ./logbook
 import ./page_helpers {
-  click_socket, is_lit, open_office, press_socket, read_meter, read_panel, trace_end, type_word,
+  click_socket, is_lit, open_office, press_letter, press_socket, read_meter, read_panel, trace_end,
+  trace_socket, type_word,
 }
+import ./tangle { Panel }
 
 with test_tabs
 
@@ -144,7 +146,7 @@ test "any word over any whole guess is judged alone, and stays in its panel" (
   set_time_limit(3m)
 
   tab = open_tab("/?job={job.id()}")
-  var game = Game.start(job.tangle()) else panic("{job.id()} has no answer")
+  var game = logbook.unplayed(job)
   var open = List<Int>()
   (number, size) = (panel + 1, job.room.word_size)
   always_open = Sim.below(size)
@@ -153,8 +155,7 @@ test "any word over any whole guess is judged alone, and stays in its panel" (
       open.push(place)
     } else {
       game.trace(:right(Socket { panel, place }))
-      tab.press("/")
-      press_socket(tab, number, place + 1)
+      trace_socket(tab, number, place + 1)
     }
   }
 
@@ -191,7 +192,7 @@ test "any word over any whole guess is judged alone, and stays in its panel" (
       cable = game.link_at(:right(Socket { panel, place }))?.cable
         else game.tangle.letters.find_where(letter => letter.char == word[place])
         else panic("every letter of a right word is on the left")
-      tab.press_in(css("#letter-{cable}"), "enter")
+      press_letter(tab, cable)
     } else {
       tab.press("{Char(word[place])}")
     }
@@ -219,13 +220,13 @@ fn lights(take game: Game, panel: Panel, word: Str) -> Bool {
   game.lit[panel] is not none
 }
 
-fn go_back(tab: BrowserTab, route: Route, panel: Int, open: [Int]) {
+fn go_back(tab: BrowserTab, route: Route, number: Int, open: [Int]) {
   match route {
     :straight_on => {}
     :down_and_up => for key in ["down", "up"] { tab.press(key) }
     :left_arrows => for _ in 0..5 { tab.press("left") }
     :backspaces => for _ in open { tab.press("backspace") }
-    :first_socket => press_socket(tab, panel, 1)
-    :first_open_socket => press_socket(tab, panel, open[0] + 1)
+    :first_socket => press_socket(tab, number, 1)
+    :first_open_socket => press_socket(tab, number, open[0] + 1)
   }
 }

@@ -1,24 +1,16 @@
 import sim
-import test_tabs { BrowserTab, css, open_blank_tab }
+import test_tabs { css }
 import ./page_helpers {
-  advice_line, is_lit, is_unpowered, lit_panels, read_meter, read_panel, read_panels, type_word,
+  advice_line, is_lit, is_unpowered, lit_panels, open_saved, read_meter, read_panel, read_panels,
+  shows_notice, trace_letter, type_word,
 }
 
 with test_tabs
 
 const damaged_book = `{"moves":{"closet-1":[{"plug":[0,"DAY"]}],"office-1":[{"trace":{"right":{"panel":0,"place":0}}},{"bogus":1},{"plug":[1,"DEEP"]}]},"last_job":"office-1"}`
 
-fn open_with(saved: Str) -> BrowserTab {
-  tab = open_blank_tab()
-  tab.store(:local, "logbook", saved)
-  tab.visit("/")
-  tab
-}
-
-fn shows_notice(tab: BrowserTab) -> Bool { tab.is_visible("Some saved progress couldn’t be read.") }
-
 test "an unreadable move costs only its own job its moves from there on" {
-  tab = open_with(damaged_book)
+  tab = open_saved(damaged_book)
   expect tab.is_visible("Office 1") and shows_notice(tab)
   expect read_panel(tab, 1) == "C..." and tab.count(css(".lit")) == 0
   expect read_meter(tab) == ["1", "$150"]
@@ -33,7 +25,7 @@ test "an unreadable move costs only its own job its moves from there on" {
 
 test "if nothing can be read, every job starts afresh, and the page says so" {
   saved = each(`{"moves":`, `{"moves":7}`, "[]", "")
-  tab = open_with(saved)
+  tab = open_saved(saved)
   expect tab.is_visible("Closet 1") and shows_notice(tab)
   expect read_panel(tab, 1) == "..." and read_meter(tab) == ["0", "$120"]
   tab.reload()
@@ -44,7 +36,7 @@ test "if nothing can be read, every job starts afresh, and the page says so" {
 }
 
 test "a logbook that's cut short keeps the moves that are whole" {
-  tab = open_with(damaged_book.cut_text("bogus").0)
+  tab = open_saved(damaged_book.cut_text("bogus").0)
   expect shows_notice(tab) and read_panel(tab, 1) == "DAY"
   tab.click("Closet 1")
   tab.click("Closet 2")
@@ -54,14 +46,14 @@ test "a logbook that's cut short keeps the moves that are whole" {
 
 test "the notice stays until it's dismissed, even if a move is saved as the page opens" {
   traces = [0, 1, 2].map(place => `{"trace":{"right":{"panel":0,"place":` + "{place}}}}")
-  tab = open_with(`{ "moves" : { "closet-1" : [ ` + traces.join(" , ") + ", 7 ] } }")
+  tab = open_saved(`{ "moves" : { "closet-1" : [ ` + traces.join(" , ") + ", 7 ] } }")
   expect is_lit(tab, 1) and shows_notice(tab)
   tab.click("Dismiss")
   expect not shows_notice(tab)
 }
 
 test "damage that comes during play leaves the other jobs alone" {
-  tab = open_with(`{"last_job":"office-1"}`)
+  tab = open_saved(`{"last_job":"office-1"}`)
   type_word(tab, "chew")
   tab.store(:local, "logbook", damaged_book)
   expect is_lit(tab, 1) and shows_notice(tab)
@@ -70,7 +62,7 @@ test "damage that comes during play leaves the other jobs alone" {
 }
 
 test "a salvaged game can be played when nothing can be saved" {
-  tab = open_with(damaged_book)
+  tab = open_saved(damaged_book)
   tab.set_storage_full(true)
   tab.click("Dismiss")
   type_word(tab, "chewdeep")
@@ -133,11 +125,10 @@ test "whichever move is unreadable, the next save has all but that job's moves f
   damaged[job].1.insert(at, sim.one_of(unreadable_moves))
   kept[job].1.truncate(at)
 
-  tab = open_with(if arrival == :before_opening { book_text(damaged) } else { book_text([]) })
+  tab = open_saved(if arrival == :before_opening { book_text(damaged) } else { book_text([]) })
   tab.store(:local, "logbook", book_text(damaged), is_heard: arrival == :heard)
   was_told = shows_notice(tab)
-  tab.press("/")
-  tab.press_in(css("#letter-0"), "enter")
+  trace_letter(tab, 0)
   kept.push(("office-3", [`{"trace":{"left":0}}`]))
   expect tab.stored(:local, "logbook") == book_text(kept)
   expect tab.stored(:local, "logbook.unread") == book_text(damaged)
@@ -152,20 +143,20 @@ test "damage elsewhere leaves a job its power off and its letters" {
     (`"SL.............."`, `"SL`),
     (`"office-2":["cut_power"]`, `"office-2":[cut]`),
   )
-  tab = open_with(unpowered_book.replace(whole, damaged))
+  tab = open_saved(unpowered_book.replace(whole, damaged))
   expect shows_notice(tab) and read_meter(tab) == ["0", "$210"]
   expect read_panel(tab, 1) == "CHEW" and read_panel(tab, 2) == "DE.." and not is_lit(tab, 1)
 }
 
 test "a saved letter that couldn't have been typed is a blank" {
-  tab = open_with(unpowered_book.replace("CHEWDE..........", each("Cé7DE", "C<.wDE..........XYZ")))
+  tab = open_saved(unpowered_book.replace("CHEWDE..........", each("Cé7DE", "C<.wDE..........XYZ")))
   expect read_panel(tab, 1) == "C..." and read_panel(tab, 2) == "DE.." and shows_notice(tab)
 }
 
 const won_book = `{"moves":{"closet-1":[{"plug":[0,"DAY"]}],"closet-20":[{"plug":[0,"SUM"]},{"plug":[1,"RAY"]},{"plug":[2,"ASK"]},{"plug":[3,"VET"]}]},"last_job":"closet-20"}`
 
 test "an undamaged save opens with no notice" {
-  tab = open_with(won_book)
+  tab = open_saved(won_book)
   expect advice_line(tab).ends_with("You earned $120.") and not shows_notice(tab)
   tab.visit("/?job=closet-1")
   expect read_panel(tab, 1) == "DAY" and is_lit(tab, 1) and not shows_notice(tab)
@@ -178,7 +169,7 @@ test "an unknown field, job or word is damage, and the rest of the save is kept"
     (`"ASK"`, `"AxK"`, "SUM RAY ... ...", 2, "DAY"),
   )
   saved = won_book.replace(whole, damaged)
-  tab = open_with(saved)
+  tab = open_saved(saved)
   expect shows_notice(tab) and tab.is_visible("Closet 20")
   expect read_panels(tab) == closet_20 and lit_panels(tab).size == lit
   type_word(tab, "/")
@@ -192,12 +183,12 @@ test "an unknown field, job or word is damage, and the rest of the save is kept"
 
 test "letters under an unknown name are lost, and the power stays off once that's dismissed" {
   saved = `{"moves":{"closet-20":["cut_power"]},"last_job":"closet-20","pxncilled":{"closet-20":"SUM........."}}`
-  tab = open_with(saved)
+  tab = open_saved(saved)
   expect shows_notice(tab) and is_unpowered(tab)
   expect read_panels(tab) == "... ... ... ..." and read_meter(tab) == ["0", "$170"]
   tab.click("Dismiss")
   expect not shows_notice(tab) and is_unpowered(tab)
 
-  mended = open_with(saved.replace("pxncilled", "pencilled"))
+  mended = open_saved(saved.replace("pxncilled", "pencilled"))
   expect read_panel(mended, 1) == "SUM" and not shows_notice(mended)
 }

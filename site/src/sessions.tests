@@ -3,7 +3,10 @@
 import sim
 import test_tabs { BrowserTab, css, open_tab }
 import ./jobs { Job }
-import ./page_helpers { advice_line, press_socket, read_meter, type_word }
+import ./page_helpers {
+  advice_line, is_lit, is_probing, press_letter, press_socket, read_meter, shows_notice,
+  trace_letter, trace_socket,
+}
 import ./solver
 import ./tangle { Tangle, Wiring }
 import ./words
@@ -32,7 +35,7 @@ fn read_facts(tab: BrowserTab, size: Int) -> List<Fact> {
       facts.push(:arrives(panel, place, letters[panel * size + place][0], from))
     }
 
-    if page_helpers.is_lit(tab, panel + 1) {
+    if is_lit(tab, panel + 1) {
       facts.push(:lit(panel, letters[panel * size..(panel + 1) * size].join("")))
     }
   }
@@ -93,31 +96,30 @@ fn Session.has_seen(self, matches: fn(Fact) -> Bool) -> Bool {
 fn Session.trace(edit self, at: Int) {
   (tab, size) = (@tabs[at], @job.room.word_size)
   end = Sim.below(4 * size)
-  tab.press("/")
   is_known = if Sim.below(2) == 0 {
-    tab.press_in(css("#letter-{end}"), "enter")
+    trace_letter(tab, end)
     @has_seen(fact => fact is :goes_to(cable, _) and cable == end)
   } else {
-    press_socket(tab, end / size + 1, end % size + 1)
+    trace_socket(tab, end / size + 1, end % size + 1)
     @has_seen(fact => fact is :arrives(panel, place, _, _) and panel * size + place == end)
   }
 
   // The probe waits for another cable, if this one was known.
-  if tab.count(css(".board.probing")) == 1 { tab.press("/") }
+  if is_probing(tab) { tab.press("/") }
   if not is_known { @trace_count += 1 }
 }
 
 // Types or taps the answer's word into its panel, unless that's lit.
 fn Session.enter(self, at: Int, answer: Wiring, panel: Int) {
   tab = @tabs[at]
-  if page_helpers.is_lit(tab, panel + 1) { return }
+  if is_lit(tab, panel + 1) { return }
   press_socket(tab, panel + 1, 1)
   tab.press("escape")
   is_tapped = Sim.below(2) == 0
   for place, cable in answer[panel].cables {
     // A twin of a traced letter may be wired elsewhere, and a tap on that would do nothing.
     if is_tapped and not @has_seen(fact => fact is :goes_to(known, _) and known == cable) {
-      tab.press_in(css("#letter-{cable}"), "enter")
+      press_letter(tab, cable)
     } else {
       tab.press("{Char(answer[panel].word[place])}")
     }
@@ -152,8 +154,7 @@ test "in any session, nothing shown is contradicted, and any answer that's left 
       :reload => tab.reload()
       :visit_another_job => {
         tab.visit("/?job={job.room.name}-{job.number % 40 + 1}")
-        tab.press("/")
-        press_socket(tab, 1, 1)
+        trace_socket(tab, 1, 1)
         tab.visit(address)
       }
       :hear => session.share(1 - at, is_heard: true)
@@ -182,7 +183,7 @@ test "in any session, nothing shown is contradicted, and any answer that's left 
 
   for at, tab in copy session.tabs {
     session.look(at)
-    expect tab.count(css(".damage")) == 0
+    expect not shows_notice(tab)
     expect tab.texts(css(".lit .socket")).join("") == answer.map(patch => patch.word).join("")
     expect read_meter(tab) == ["{session.trace_count}", "${pay}"]
     expect advice_line(tab).ends_with("You earned ${pay}.")

@@ -4,7 +4,7 @@ import test_tabs { BrowserTab, css, open_tab }
 import ./jobs { Job }
 import ./page_helpers {
   advice_line, cut_power, enter_words, lit_panels, press_socket, read_meter, read_panels,
-  read_verdicts, trace_socket, type_word,
+  read_verdicts, shows_notice, trace_socket, type_word,
 }
 import ./solver
 import ./tangle { Tangle }
@@ -90,7 +90,7 @@ test "with the power off, only a whole answer lights, and four other words show 
 
   answer = sim.one_of(answers)
   for to in 0..4 { retype(tab, to, answer[to].word) }
-  expect lit_panels(tab).size == 4 and tab.count(css(".damage")) == 0
+  expect lit_panels(tab).size == 4 and not shows_notice(tab)
   expect read_meter(tab) == ["{trace_count}", "${40 * job.room.word_size - 10 * trace_count + 50}"]
 }
 

@@ -4,7 +4,8 @@ import test_tabs { BrowserTab, css, open_tab, wait }
 import ./jobs { Job }
 import ./keys
 import ./page_helpers {
-  click_socket, is_lit, open_office, press_socket, read_meter, read_panel, trace_end, type_word,
+  click_socket, is_lit, open_office, press_socket, read_meter, read_panel, trace_end, trace_socket,
+  type_word,
 }
 
 with test_tabs
@@ -133,10 +134,7 @@ test "however the player wanders to the first open socket, the panel holds the w
 
   tab = open_tab("/?job={job.id()}")
   size = job.room.word_size
-  for letter in 1..=Sim.below(size) {
-    tab.press("/")
-    press_socket(tab, 1, letter)
-  }
+  for letter in 1..=Sim.below(size) { trace_socket(tab, 1, letter) }
 
   if Sim.below(2) == 0 {
     type_word(tab, "Q".repeat(size - tab.count(css(".socket.known"))))

@@ -1,5 +1,7 @@
-import test_tabs { css, open_blank_tab, open_tab, wait }
-import ./page_helpers { advice_line, open_office, read_meter, read_panel, trace_end, type_word }
+import test_tabs { css, open_tab, wait }
+import ./page_helpers {
+  advice_line, open_office, open_saved, read_meter, read_panel, trace_end, type_word,
+}
 
 with test_tabs
 
@@ -15,9 +17,7 @@ test "a reload keeps the lit panels, and doesn't refund a trace" {
 // Closet 1 has eight answers, and its third panel could as well be BUR, and its fourth DAB.
 test "a game that an earlier release saved shows the same words and cables" {
   moves = `{"plug":[0,"DAY"]},{"trace":{"left":7}},{"trace":{"right":{"panel":3,"place":0}}}`
-  tab = open_office()
-  tab.store(:local, "logbook", `{"last_job":"closet-1","moves":{"closet-1":[` + moves + "]}}")
-  tab.visit("/")
+  tab = open_saved(`{"last_job":"closet-1","moves":{"closet-1":[` + moves + "]}}")
   expect [1, 2, 3, 4].map(number => read_panel(tab, number)) == ["DAY", "...", "R..", "B.."]
   expect tab.is_visible("B of BAY, goes to panel 4") and tab.is_visible("A of LAD, goes to panel 1")
   expect read_meter(tab) == ["2", "$100"]
