@@ -1,4 +1,4 @@
-import test_tabs { css }
+import test_tabs { css, wait }
 import ./page_helpers {
   advice_line, is_probing, open_office, read_meter, read_panel, trace_end, type_word,
 }
@@ -84,4 +84,15 @@ test "tracing every cable solves the job, and earns nothing" {
   tab = open_office()
   for cable in 0..16 { trace_end(tab, css("#letter-{cable}")) }
   expect tab.count(css(".lit")) == 4 and read_meter(tab) == ["16", "$0"]
+}
+
+test "a long reason doesn't move the board while the power switch shows" {
+  set_time_limit(2m)
+
+  tab = open_office()
+  tab.resize(1280, 800)
+  wait(100ms)
+  before = tab.bounding_box(css(".board"))
+  type_word(tab, "chef")
+  expect tab.bounding_box(css(".board")) == before
 }

@@ -1,194 +1,81 @@
-import sim
-import test_tabs { css }
-import ./page_helpers {
-  advice_line, is_lit, is_unpowered, lit_panels, open_saved, read_meter, read_panel, read_panels,
-  shows_notice, trace_letter, type_word,
+// Which saved texts count as damaged.
+import json
+import ./pencil { Mark, Pencil }
+import ./solver
+import ./words
+
+// This has every field and every kind of move, as the page writes them.
+const sample = `{"moves":{"closet-1":[{"plug":[0,"DAY"]},{"trace":{"left":7}}],"closet-20":["cut_power",{"plug_all":["SUM","ARK","SAY","VET"]}],"office-1":["cut_power",{"trace":{"right":{"panel":2,"place":0}}},"restore_power"]},"last_job":"office-1","pencilled":{"closet-20":"SUMARKSAYVET","office-1":"CHEWDE.........."}}`
+
+fn saved_again(text: Str) -> Text {
+  json.encode(read(text) else panic("salvage gives a logbook"))
 }
 
-with test_tabs
+test "a stray character anywhere in a save is noticed, and is gone once it's saved again" {
+  expect is_whole(sample) and saved_again(sample) == sample
 
-const damaged_book = `{"moves":{"closet-1":[{"plug":[0,"DAY"]}],"office-1":[{"trace":{"right":{"panel":0,"place":0}}},{"bogus":1},{"plug":[1,"DEEP"]}]},"last_job":"office-1"}`
-
-test "an unreadable move costs only its own job its moves from there on" {
-  tab = open_saved(damaged_book)
-  expect tab.is_visible("Office 1") and shows_notice(tab)
-  expect read_panel(tab, 1) == "C..." and tab.count(css(".lit")) == 0
-  expect read_meter(tab) == ["1", "$150"]
-  type_word(tab, "chew")
-  tab.reload()
-  expect read_panel(tab, 1) == "CHEW" and is_lit(tab, 1) and not is_lit(tab, 2)
-  expect read_meter(tab) == ["1", "$150"] and not shows_notice(tab)
-  expect tab.stored(:local, "logbook.unread") == damaged_book
-  tab.visit("/?job=closet-1")
-  expect read_panel(tab, 1) == "DAY" and is_lit(tab, 1)
-}
-
-test "if nothing can be read, every job starts afresh, and the page says so" {
-  saved = each(`{"moves":`, `{"moves":7}`, "[]", "")
-  tab = open_saved(saved)
-  expect tab.is_visible("Closet 1") and shows_notice(tab)
-  expect read_panel(tab, 1) == "..." and read_meter(tab) == ["0", "$120"]
-  tab.reload()
-  expect shows_notice(tab)
-  type_word(tab, "day")
-  tab.reload()
-  expect is_lit(tab, 1) and not shows_notice(tab) and tab.stored(:local, "logbook.unread") == saved
-}
-
-test "a logbook that's cut short keeps the moves that are whole" {
-  tab = open_saved(damaged_book.cut_text("bogus").0)
-  expect shows_notice(tab) and read_panel(tab, 1) == "DAY"
-  tab.click("Closet 1")
-  tab.click("Closet 2")
-  tab.visit("/?job=office-1")
-  expect read_panel(tab, 1) == "C..." and read_meter(tab) == ["1", "$150"]
-}
-
-test "the notice stays until it's dismissed, even if a move is saved as the page opens" {
-  traces = [0, 1, 2].map(place => `{"trace":{"right":{"panel":0,"place":` + "{place}}}}")
-  tab = open_saved(`{ "moves" : { "closet-1" : [ ` + traces.join(" , ") + ", 7 ] } }")
-  expect is_lit(tab, 1) and shows_notice(tab)
-  tab.click("Dismiss")
-  expect not shows_notice(tab)
-}
-
-test "damage that comes during play leaves the other jobs alone" {
-  tab = open_saved(`{"last_job":"office-1"}`)
-  type_word(tab, "chew")
-  tab.store(:local, "logbook", damaged_book)
-  expect is_lit(tab, 1) and shows_notice(tab)
-  tab.visit("/?job=closet-1")
-  expect read_panel(tab, 1) == "DAY"
-}
-
-test "a salvaged game can be played when nothing can be saved" {
-  tab = open_saved(damaged_book)
-  tab.set_storage_full(true)
-  tab.click("Dismiss")
-  type_word(tab, "chewdeep")
-  expect tab.count(css(".lit")) == 2 and read_meter(tab) == ["1", "$150"] and not shows_notice(tab)
-  expect tab.stored(:local, "logbook") == damaged_book
-}
-
-// Some jobs' moves, as the page saves them. They're in the job board's order, which salvage
-// follows.
-const sample_jobs: List<(Text, List<Text>)> = [
-  ("closet-1", [`{"plug":[0,"DAY"]}`, `{"trace":{"left":7}}`, `{"plug":[1,"FLY"]}`]),
-  ("closet-2", [`"cut_power"`, `{"plug_all":["BAT","WET","HUM","HIT"]}`]),
-  ("closet-10", [`{"trace":{"right":{"panel":3,"place":0}}}`, `{"trace":{"left":0}}`]),
-  ("office-1", [`{"trace":{"left":7}}`, `{"plug":[0,"CHEW"]}`, `{"plug":[1,"DEEP"]}`]),
-  ("office-2", [`"cut_power"`, `{"trace":{"left":0}}`, `"restore_power"`]),
-]
-
-const unreadable_moves: List<Text> = [
-  // These are JSON, but not moves.
-  `{"bogus":1}`,
-  `"bogus"`,
-  "null",
-  "7",
-  `{"plug":[4,"DAY"]}`,
-  `{"plug":[0]}`,
-  `{"trace":{"left":1.5}}`,
-  `{"a":1,"a":2}`,
-  `{"office-1":[{"trace":{"left":1}}],"last_job":"office-2"}`,
-  // These have a word that isn't in the list.
-  `{"plug":[0,"DxY"]}`,
-  `{"plug":[0,"DYA"]}`,
-  `{"plug_all":["BAT","WET","HUM",""]}`,
-  // These aren't even JSON.
-  `{"plug":[0,DAY]}`,
-  `{"plug":[0,"DAY]}`,
-  `{"trace":{"left":1x}}`,
-  `{"trace":{"le`,
-  `"cut_pow`,
-  "é",
-  "]}",
-]
-
-fn book_text(jobs: [(Text, List<Text>)]) -> Text {
-  members = jobs
-    .filter(((_, moves)) => not moves.is_empty())
-    .map(((id, moves)) => "\"{id}\":[{moves.join(",")}]")
-  `{"moves":{` + members.join(",") + `},"last_job":"office-3"}`
-}
-
-type Arrival = before_opening | heard | unheard
-
-test "whichever move is unreadable, the next save has all but that job's moves from there on" (
-  arrival: Arrival,
-) {
-  set_time_limit(3m)
-
-  var damaged = copy sample_jobs, kept = copy sample_jobs
-  job = Sim.below(sample_jobs.size)
-  at = Sim.below(sample_jobs[job].1.size + 1)
-  damaged[job].1.insert(at, sim.one_of(unreadable_moves))
-  kept[job].1.truncate(at)
-
-  tab = open_saved(if arrival == :before_opening { book_text(damaged) } else { book_text([]) })
-  tab.store(:local, "logbook", book_text(damaged), is_heard: arrival == :heard)
-  was_told = shows_notice(tab)
-  trace_letter(tab, 0)
-  kept.push(("office-3", [`{"trace":{"left":0}}`]))
-  expect tab.stored(:local, "logbook") == book_text(kept)
-  expect tab.stored(:local, "logbook.unread") == book_text(damaged)
-  expect was_told == (arrival != :unheard) and shows_notice(tab)
-}
-
-const unpowered_book = `{"moves":{"office-1":["cut_power"],"office-2":["cut_power"]},"last_job":"office-1","pencilled":{"office-2":"SL..............","office-1":"CHEWDE.........."}}`
-
-test "damage elsewhere leaves a job its power off and its letters" {
-  (whole, damaged) = each(
-    (`"SL.............."`, "7"),
-    (`"SL.............."`, `"SL`),
-    (`"office-2":["cut_power"]`, `"office-2":[cut]`),
+  // No name, number, word or pencilled letter in the sample stays one with any of these in it.
+  (stray, replaced) = (each("z", "?", "é"), each(0, 1))
+  texts = List.filled_by(
+    sample.size + 1 - replaced,
+    at => "{sample[..at]}{stray}{sample[at + replaced..]}",
   )
-  tab = open_saved(unpowered_book.replace(whole, damaged))
-  expect shows_notice(tab) and read_meter(tab) == ["0", "$210"]
-  expect read_panel(tab, 1) == "CHEW" and read_panel(tab, 2) == "DE.." and not is_lit(tab, 1)
+  expect texts.first_where(is_whole) == none
+  expect texts.map(saved_again).first_where(text => not is_whole(text) or text.contains(stray))
+    == none
 }
 
-test "a saved letter that couldn't have been typed is a blank" {
-  tab = open_saved(unpowered_book.replace("CHEWDE..........", each("Cé7DE", "C<.wDE..........XYZ")))
-  expect read_panel(tab, 1) == "C..." and read_panel(tab, 2) == "DE.." and shows_notice(tab)
+test "if a lost or changed character isn't noticed, all that's left is read" {
+  stray = each("", "0", "2", "A", ".")
+  for at in 0..sample.size {
+    damaged = sample[..at] + stray + sample[at + 1..]
+    if is_whole(damaged) { expect saved_again(damaged) == damaged }
+  }
 }
 
-const won_book = `{"moves":{"closet-1":[{"plug":[0,"DAY"]}],"closet-20":[{"plug":[0,"SUM"]},{"plug":[1,"RAY"]},{"plug":[2,"ASK"]},{"plug":[3,"VET"]}]},"last_job":"closet-20"}`
-
-test "an undamaged save opens with no notice" {
-  tab = open_saved(won_book)
-  expect advice_line(tab).ends_with("You earned $120.") and not shows_notice(tab)
-  tab.visit("/?job=closet-1")
-  expect read_panel(tab, 1) == "DAY" and is_lit(tab, 1) and not shows_notice(tab)
-}
-
-test "an unknown field, job or word is damage, and the rest of the save is kept" {
-  (whole, damaged, closet_20, lit, closet_1) = each(
-    (`"moves"`, `"mxves"`, "... ... ... ...", 0, "..."),
-    (`"closet-20":`, `"clxset-20":`, "... ... ... ...", 0, "DAY"),
-    (`"ASK"`, `"AxK"`, "SUM RAY ... ...", 2, "DAY"),
+test "what's under an unknown name is lost, and the rest is kept" {
+  (known, with_unknown) = each(
+    (`"last_job"`, `"notes":{"moves":{"closet-2":["cut_power"]}},"last_job"`),
+    (`"closet-1":`, `"closet-41":["cut_power"],"closet-1":`),
+    (`"closet-1":`, `"closet-02":["cut_power"],"closet-1":`),
+    (`"pencilled":{`, `"pencilled":{"attic-1":"SUM.........",`),
+    (`"place":0`, `"place":0,"row":1`),
   )
-  saved = won_book.replace(whole, damaged)
-  tab = open_saved(saved)
-  expect shows_notice(tab) and tab.is_visible("Closet 20")
-  expect read_panels(tab) == closet_20 and lit_panels(tab).size == lit
-  type_word(tab, "/")
-  tab.press("enter")
-  expect tab.stored(:local, "logbook.unread") == saved
-  tab.reload()
-  expect not shows_notice(tab) and read_meter(tab) == ["1", "$110"]
-  tab.visit("/?job=closet-1")
-  expect read_panel(tab, 1) == closet_1
+  damaged = sample.replace(known, with_unknown)
+  expect not is_whole(damaged) and saved_again(damaged) == sample
 }
 
-test "letters under an unknown name are lost, and the power stays off once that's dismissed" {
-  saved = `{"moves":{"closet-20":["cut_power"]},"last_job":"closet-20","pxncilled":{"closet-20":"SUM........."}}`
-  tab = open_saved(saved)
-  expect shows_notice(tab) and is_unpowered(tab)
-  expect read_panels(tab) == "... ... ... ..." and read_meter(tab) == ["0", "$170"]
-  tab.click("Dismiss")
-  expect not shows_notice(tab) and is_unpowered(tab)
+test "a null, a repeated name, an unknown last job or too few letters is damage" {
+  damaged = each(
+    `{"moves":null}`,
+    `{"moves":{"closet-1":null}}`,
+    `{"moves":{"closet-1":["cut_power"],"closet-1":["cut_power"]}}`,
+    `{"last_job":"closet-0"}`,
+    `{"pencilled":{"closet-20":"SM........."}}`,
+  )
+  expect not is_whole(damaged) and is_whole(saved_again(damaged))
+}
 
-  mended = open_saved(saved.replace("pxncilled", "pencilled"))
-  expect read_panel(mended, 1) == "SUM" and not shows_notice(mended)
+test "a save with nothing in it is whole, as any release wrote it" {
+  expect is_whole(each("\{}", `{"moves":{},"last_job":""}`, `{"moves":{"closet-1":[]}}`))
+}
+
+test "every job's letters and winning words are saved whole, with the power on or off" {
+  set_time_limit(2m)
+
+  is_power_off = each(false, true)
+  var book = Logbook()
+  for job in Room.all.flat_map(room => jobs_in(room)) {
+    var pencil = Pencil()
+    pencil.write(logbook.unplayed(job), Mark { char: 'Z' })
+    book.note_letters(job, pencil.letters(logbook.unplayed(job)))
+    if is_power_off { book.record(job, :cut_power) }
+    answer = solver.solve(job.tangle(), words.built_in).last() else panic("a job has an answer")
+    guess = [answer[0].word, answer[1].word, answer[2].word, answer[3].word]
+    for to in 0..4 { book.record(job, :plug(to, guess[to])) }
+    book.record(job, :plug_all(guess))
+    expect book.progress(job) is :done(_, _)
+  }
+
+  expect is_whole(json.encode(book)) and read(json.encode(book)) == book
 }

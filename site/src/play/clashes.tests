@@ -1,6 +1,6 @@
 // What the page says of the player's words while the power is off.
 import test_tabs { BrowserTab, css }
-import ./page_helpers {
+import ../page_helpers {
   advice_line, enter_words, lit_panels, open_unpowered, press_letter, press_socket, read_panel,
   read_verdicts, trace_socket, type_word,
 }

@@ -1,6 +1,6 @@
 // With the power off, a job's pencilled letters are saved.
 import test_tabs { BrowserTab, css, open_tab, wait }
-import ./page_helpers {
+import ../page_helpers {
   advice_line, cut_power, enter_words, is_unpowered, lit_panels, open_office, open_unpowered,
   read_meter, read_panels, restore_power, trace_socket, type_word,
 }

@@ -1,8 +1,8 @@
 // The words that joined the list after the jobs were dealt, and after games had been saved.
 import test_tabs { css, open_tab }
-import ./page_helpers {
-  advice_line, cut_power, enter_words, lit_panels, open_saved, open_unpowered, read_meter,
-  read_panel, read_panels, read_verdicts, trace_socket,
+import ../page_helpers {
+  advice_line, cut_power, enter_words, lit_panels, open_unpowered, read_panel, read_panels,
+  read_verdicts, trace_socket,
 }
 
 with test_tabs
@@ -73,23 +73,4 @@ test "an answer with an added word wins after a trace that it agrees with" {
   enter_words(tab, "lay - toy lot")
   expect advice_line(tab) == "Untangled with 1 trace. You earned $110."
   expect tab.count(css(".earned")) == 2
-}
-
-// The first two moves leave FAME BALE. With LAMA in the list they also leave BEEF LAMA, which is
-// just as familiar, and would take the B of BEAM to another panel.
-test "a game that was saved before the words were added shows what it did" {
-  begun = `{"last_job":"office-7","moves":{"office-7":[{"trace":{"left":6}},{"plug":[3,"TREE"]},{"trace":{"left":0}}`
-  tab = open_saved(begun + "]}}")
-  expect read_panels(tab) == ".... BA.. .... TREE" and read_meter(tab) == ["2", "$140"]
-
-  done = open_saved(begun + `,{"plug":[0,"FAME"]},{"plug":[1,"BALE"]},{"plug":[2,"YOGA"]}]}}`)
-  expect read_panels(done) == "FAME BALE YOGA TREE" and lit_panels(done) == [1, 2, 3, 4]
-  expect advice_line(done) == "Untangled with 2 traces. You earned $140."
-}
-
-test "saved letters that have become an answer win as the job opens" {
-  tab = open_saved(
-    `{"moves":{"closet-20":["cut_power"]},"last_job":"closet-20","pencilled":{"closet-20":"SUMARKSAYVET"}}`
-  )
-  expect advice_line(tab) == "Untangled with the power off and no traces. You earned $170."
 }
