@@ -56,7 +56,7 @@ test "from either end and over any guess, a double click that traces does what a
   expect_same_as_one_click((tab, end) => tab.double_click(end))
 }
 
-test "so do two or three quick clicks that the browser doesn't count as a run" {
+test "two or three quick clicks that trace do what one does, though the browser counts them apart" {
   count = each(2, 3)
   expect_same_as_one_click(
     (tab, end) => for _ in 0..count {

@@ -1,5 +1,7 @@
-import test_tabs { css, role, wait }
-import ./page_helpers { advice_line, open_office, read_meter, read_panel, trace_end, type_word }
+import test_tabs { css, open_tab, role, wait }
+import ./page_helpers {
+  advice_line, is_lit, open_office, read_meter, read_panel, trace_end, type_word,
+}
 
 with test_tabs
 
@@ -74,4 +76,15 @@ test "keys that are pressed in the job board don't reach the panels" {
   tab.click("Office 1")
   for key in ["e", "backspace", "escape"] { tab.press(key) }
   expect tab.count(css("dialog")) == 0 and read_panel(tab, 1) == "CH.."
+}
+
+test "picking the job that's already open keeps its pencilled letters" {
+  tab = open_tab("/?job=office-1")
+  for key in ["c", "h", "down", "d", "e"] { tab.press(key) }
+  tab.click("Office 1")
+  tab.click(css(".job[aria-current=true]"))
+  expect tab.count(css("dialog")) == 0
+  expect read_panel(tab, 1) == "CH.." and read_panel(tab, 2) == "DE.."
+  type_word(tab, "ep")
+  expect is_lit(tab, 2)
 }

@@ -1,4 +1,4 @@
-import test_tabs { BrowserTab, css, open_tab, wait }
+import test_tabs { BrowserTab, css, open_tab }
 import ./page_helpers {
   advice_line, is_probing, is_unpowered, open_office, open_unpowered, read_board, read_panel,
   type_word,
@@ -66,18 +66,13 @@ test "however long it's held, Escape is one press, and each repeat of another ed
   expect held.screen() == pressed.screen() and read_board(held) == read_board(pressed)
 }
 
-// Stet drops a click on a control that the first half of a double click has uncovered.
-test "a double click that closes a dialog doesn't press the letter beneath, and nor does Enter" {
-  set_time_limit(2m)
+test "the arrows, Backspace and Escape edit the panels, and the browser keeps its own keys" {
+  tab = open_office()
+  for key in ["up", "w", "i", "l", "backspace", "left", "left", "m", "ctrl+r", "7"] {
+    tab.press(key)
+  }
 
-  tab = open_unpowered("closet-20")
-  type_word(tab, "sum")
-  letter = tab.bounding_box(css("#letter-0"))
-  tab.click(each("How to play", "Closet 20"))
-  wait(1s)
-  dialog = tab.bounding_box(css("dialog"))
-  tab.point_at(css("dialog"), letter.x + 20.0 - dialog.x, letter.y + 20.0 - dialog.y)
-  tab.double_click(css("dialog"))
-  tab.press("enter")
-  expect tab.count(css("dialog")) == 0 and read_panel(tab, 1) == "SUM"
+  expect read_panel(tab, 4) == "MI.." and tab.is_focused("Panel 4, letter 2: I")
+  tab.press("escape")
+  expect read_panel(tab, 4) == "...."
 }

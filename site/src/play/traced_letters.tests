@@ -1,9 +1,9 @@
-// A panel's first open socket is the start of its word, even behind traced letters.
+// Entering a word whose panel has traced letters, at its start, in its middle or as its ending.
 import sim
 import test_tabs { BrowserTab, css, open_tab, wait }
-import ./jobs { Job }
-import ./keys
-import ./page_helpers {
+import ../jobs { Job }
+import ../keys
+import ../page_helpers {
   click_socket, is_lit, open_office, press_socket, read_meter, read_panel, trace_end, trace_socket,
   type_word,
 }
@@ -55,7 +55,7 @@ test "a click on the first blank goes to the start of the word" {
   expect read_panel(tab, 1) == "CHEW" and is_lit(tab, 1)
 }
 
-test "so does a click that finds the cursor there already" {
+test "a click on the first blank goes to the start of the word, even if the cursor is already there" {
   tab = open_office()
   trace_end(tab, "Panel 1, letter 1: blank")
   type_word(tab, "c")
@@ -64,7 +64,7 @@ test "so does a click that finds the cursor there already" {
   expect read_panel(tab, 1) == "CHEW" and is_lit(tab, 1)
 }
 
-test "so does a trace of the letter before the cursor, in this tab or another" {
+test "tracing the letter before the cursor, in this tab or another, goes to the start of the word" {
   tab = open_office()
   type_word(tab, "p")
   trace_end(each(tab, open_office()), "C of CHEF")
@@ -186,4 +186,53 @@ fn is_at_start(tab: BrowserTab) -> Bool {
   tab.count(css(".chosen .cursor")) == 1
     and tab.count(css(".chosen .socket:not(.known) ~ .cursor")) == 0
     and open.all(text => text.is_empty() == open[0].is_empty())
+}
+
+test "the traced end of a word doesn't spill into the next panel" {
+  tab = open_office()
+  trace_end(tab, "Panel 1, letter 4: blank")
+  tab.click("Panel 1, letter 1: blank")
+  type_word(tab, each("chewde", "chede"))
+  expect read_panel(tab, 1) == "CHEW" and read_panel(tab, 2) == "DE.."
+}
+
+// CHEW lights without its traced W being typed, and the cursor moves on to a guess in panel 2.
+fn skip_an_ending() -> BrowserTab {
+  tab = open_office()
+  click_socket(tab, 2, 1)
+  type_word(tab, "peed")
+  trace_end(tab, "Panel 1, letter 4: blank")
+  click_socket(tab, 1, 1)
+  type_word(tab, "che")
+  expect is_lit(tab, 1) and read_panel(tab, 2) == "PEED"
+  tab
+}
+
+test "a new word can begin with the letter that was skipped at the end of the last one" {
+  tab = skip_an_ending()
+  click_socket(tab, 2, 1)
+  type_word(tab, "weep")
+  expect read_panel(tab, 2) == "WEEP"
+}
+
+test "an ending that's been tapped isn't waited for again" {
+  tab = skip_an_ending()
+  tab.click("W of WEEP, goes to panel 1")
+  expect read_panel(tab, 2) == "PEED"
+  type_word(tab, "weep")
+  expect read_panel(tab, 2) == "WEEP"
+}
+
+test "after any command or any click on the right, the next letter is written" {
+  tab = skip_an_ending()
+  commands = keys.commands
+  at = each(0..commands.size + 4)
+  if at < commands.size {
+    tab.press(commands[at].keys)
+  } else {
+    click_socket(tab, at - commands.size + 1, 1)
+  }
+
+  type_word(tab, "w")
+  expect tab.texts(css(".panel:not(.lit) .socket")).count(text => text == "W") == 1
 }

@@ -2,14 +2,14 @@
 // judged by what the page shows, against a plain list of the job's answers.
 import sim
 import test_tabs { BrowserTab, css, open_tab }
-import ./jobs { Job }
-import ./page_helpers {
+import ../jobs { Job }
+import ../page_helpers {
   advice_line, is_lit, is_probing, press_letter, press_socket, read_meter, shows_notice,
   trace_letter, trace_socket,
 }
-import ./solver
-import ./tangle { Tangle, Wiring }
-import ./words
+import ../solver
+import ../tangle { Tangle, Wiring }
+import ../words
 
 with test_tabs
 

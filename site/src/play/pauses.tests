@@ -1,9 +1,9 @@
 // What a player does between one letter and the next, without meaning to change anything.
 import sim
 import test_tabs { BrowserTab, css, open_tab }
-import ./jobs { Job }
-import ./keys
-import ./page_helpers { is_lit, read_board, read_meter, read_panel, return_to_window, type_word }
+import ../jobs { Job }
+import ../keys
+import ../page_helpers { is_lit, read_board, read_meter, read_panel, return_to_window, type_word }
 
 with test_tabs
 
@@ -21,17 +21,6 @@ test "a word can be entered after the probe was picked up and put down at the en
   expect read_panel(tab, 1) == "BAY" and tab.is_focused("Panel 1, letter 1: B")
   type_word(tab, each("/day", "day"))
   expect read_panel(tab, 1) == "DAY" and is_lit(tab, 1) and read_meter(tab) == ["0", "$120"]
-}
-
-test "picking the job that's already open keeps its pencilled letters" {
-  tab = open_tab("/?job=office-1")
-  for key in ["c", "h", "down", "d", "e"] { tab.press(key) }
-  tab.click("Office 1")
-  tab.click(css(".job[aria-current=true]"))
-  expect tab.count(css("dialog")) == 0
-  expect read_panel(tab, 1) == "CH.." and read_panel(tab, 2) == "DE.."
-  type_word(tab, "ep")
-  expect is_lit(tab, 2)
 }
 
 type Step = letter | fill_panel | command | trace

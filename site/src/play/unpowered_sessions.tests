@@ -1,14 +1,14 @@
 // The rules that must hold with the power off, tried on whole sessions in drawn jobs.
 import sim
 import test_tabs { BrowserTab, css, open_tab }
-import ./jobs { Job }
-import ./page_helpers {
+import ../jobs { Job }
+import ../page_helpers {
   advice_line, cut_power, enter_words, lit_panels, press_socket, read_meter, read_panels,
   read_verdicts, shows_notice, trace_socket, type_word,
 }
-import ./solver
-import ./tangle { Tangle }
-import ./words
+import ../solver
+import ../tangle { Tangle }
+import ../words
 
 with test_tabs
 

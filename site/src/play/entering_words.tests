@@ -1,17 +1,42 @@
-// Entering a word in a panel that already holds letters.
+// Entering a word, in an empty panel or over letters that are already there.
 import sim
 import test_tabs { BrowserTab, css, open_tab }
-import ./game { Game, Socket }
-import ./jobs { Job }
-import ./keys
-import ./logbook
-import ./page_helpers {
+import ../game { Game, Socket }
+import ../jobs { Job }
+import ../logbook
+import ../page_helpers {
   click_socket, is_lit, open_office, press_letter, press_socket, read_meter, read_panel, trace_end,
   trace_socket, type_word,
 }
-import ./tangle { Panel }
+import ../tangle { Panel }
 
 with test_tabs
+
+test "a right word lights its panel, and typing goes on in the next one" {
+  tab = open_office()
+  type_word(tab, "chewde")
+  expect tab.count(css(".lit")) == 1 and tab.count(css("#panel-1.lit")) == 1
+  expect read_panel(tab, 1) == "CHEW" and read_panel(tab, 2) == "DE.."
+  expect tab.is_visible("C of CHEF, goes to panel 1")
+  expect tab.has_text(css(".advice small"), "1 of 4 panels lit.")
+}
+
+test "a word can be tapped in, and erased" {
+  tab = open_office()
+  for cable in [4, 5, 13] { tab.click(css("#letter-{cable}")) }
+  expect read_panel(tab, 1) == "CHE." and tab.count(css("#letter-13.taken")) == 1
+  tab.click("Erase")
+  expect read_panel(tab, 1) == "CH.." and tab.texts(css(".taken")) == ["C", "H"]
+}
+
+test "a lit panel can't be typed over, and its letters can't be tapped in again" {
+  tab = open_office()
+  type_word(tab, "chew")
+  tab.click("Panel 1, letter 1: C")
+  tab.click("W of WEEP, goes to panel 1")
+  type_word(tab, "d")
+  expect read_panel(tab, 1) == "CHEW" and read_panel(tab, 2) == "D..."
+}
 
 // This is BUD BAY FRY LAD, and its first panel can be BAD, DAB or DAY.
 fn open_closet() -> BrowserTab { open_tab("/?job=closet-1") }
@@ -90,47 +115,6 @@ test "a panel that's partly filled keeps its letters, and lights once they make 
   click_socket(tab, 1, 1)
   type_word(tab, "ch")
   expect read_panel(tab, 1) == "CHEW" and is_lit(tab, 1)
-}
-
-// CHEW lights without its traced W being typed, and the cursor moves on to a guess in panel 2.
-fn skip_an_ending() -> BrowserTab {
-  tab = open_office()
-  click_socket(tab, 2, 1)
-  type_word(tab, "peed")
-  trace_end(tab, "Panel 1, letter 4: blank")
-  click_socket(tab, 1, 1)
-  type_word(tab, "che")
-  expect is_lit(tab, 1) and read_panel(tab, 2) == "PEED"
-  tab
-}
-
-test "a new word can begin with the letter that was skipped at the end of the last one" {
-  tab = skip_an_ending()
-  click_socket(tab, 2, 1)
-  type_word(tab, "weep")
-  expect read_panel(tab, 2) == "WEEP"
-}
-
-test "an ending that's been tapped isn't waited for again" {
-  tab = skip_an_ending()
-  tab.click("W of WEEP, goes to panel 1")
-  expect read_panel(tab, 2) == "PEED"
-  type_word(tab, "weep")
-  expect read_panel(tab, 2) == "WEEP"
-}
-
-test "after any command or any click on the right, the next letter is written" {
-  tab = skip_an_ending()
-  commands = keys.commands
-  at = each(0..commands.size + 4)
-  if at < commands.size {
-    tab.press(commands[at].keys)
-  } else {
-    click_socket(tab, at - commands.size + 1, 1)
-  }
-
-  type_word(tab, "w")
-  expect tab.texts(css(".panel:not(.lit) .socket")).count(text => text == "W") == 1
 }
 
 // The ways back to the start of a panel whose guess has just been typed.
