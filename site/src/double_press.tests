@@ -2,7 +2,7 @@
 import test_tabs { BrowserTab, css, open_blank_tab, open_tab, wait }
 import ./page_helpers {
   advice_line, cut_power, lit_panels, read_board, read_meter, read_panel, read_panels,
-  read_verdicts, type_word,
+  read_verdicts, trace_end, type_word,
 }
 
 with test_tabs
@@ -102,6 +102,13 @@ test "a later press of the traced letter writes it, and so does a quick press of
   wait(pause)
   tab.click(css(letter))
   expect read_panel(tab, 1) == panel
+}
+
+test "a quick press of the traced cable's other end isn't a double press" {
+  tab = open_tab("/?job=closet-20")
+  trace_end(tab, css("#socket-1-2"))
+  tab.click(css("#letter-6"))
+  expect read_panel(tab, 1) == "UU." and read_meter(tab) == ["1", "$110"]
 }
 
 test "a double click that doesn't trace writes its letter twice" {

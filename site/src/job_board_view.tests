@@ -1,6 +1,7 @@
 import test_tabs { css, open_tab, role, wait }
 import ./page_helpers {
-  advice_line, is_lit, open_office, read_meter, read_panel, trace_end, type_word,
+  advice_line, is_lit, lit_panels, open_office, open_saved, read_meter, read_panel, shows_notice,
+  trace_end, type_word,
 }
 
 with test_tabs
@@ -23,19 +24,20 @@ test "the job board counts the jobs that are done, and what they paid" {
   expect tab.texts(css(".tally")) == ["Words of 3 letters. 0 of 40 done, and $0 earned."]
 }
 
+// WELD is in the word list, and cable 77 is a number, so neither move is dropped as damage.
 test "a job whose saved word no longer lights is only begun, until it's won again" {
-  tab = open_office()
-  type_word(tab, "chewdeepfernwild")
-  edited = (tab.stored(:local, "logbook") else "").replace("WILD", "XXXX")
-  tab.store(:local, "logbook", edited, is_heard: false)
-  tab.reload()
-  expect tab.count(css(".lit")) == 3
+  tab = open_saved(
+    `{"moves":{"office-1":[{"trace":{"left":77}},{"plug":[0,"CHEW"]},{"plug":[1,"DEEP"]},{"plug":[2,"FERN"]},{"plug":[3,"WELD"]}]},"last_job":"office-1"}`
+  )
+  expect lit_panels(tab) == [1, 2, 3] and read_panel(tab, 4) == "...."
+  expect read_meter(tab) == ["0", "$160"] and not shows_notice(tab)
   tab.click("Office 1")
   expect tab.is_visible("Office 1, begun")
   expect tab.texts(css(".tally")) == ["Words of 4 letters. 0 of 40 done, and $0 earned."]
 
   tab.click("Office 1, begun")
   type_word(tab, "wild")
+  expect advice_line(tab) == "Untangled with no traces. You earned $160."
   tab.click("Office 1")
   expect tab.is_visible("Office 1, 3 stars")
   expect tab.texts(css(".tally")) == ["Words of 4 letters. 1 of 40 done, and $160 earned."]

@@ -1,8 +1,8 @@
 // What the page says of the player's words while the power is off.
-import test_tabs { BrowserTab, css }
+import test_tabs { BrowserTab, css, wait }
 import ../page_helpers {
-  advice_line, enter_words, lit_panels, open_unpowered, press_letter, press_socket, read_panel,
-  read_verdicts, trace_socket, type_word,
+  advice_line, enter_words, lit_panels, open_office, open_unpowered, press_letter, press_socket,
+  read_panel, read_verdicts, trace_socket, type_word,
 }
 
 with test_tabs
@@ -95,6 +95,17 @@ test "the marks follow the letters that were tapped, and a marked letter can sti
   press_socket(tab, 2, 1)
   press_letter(tab, 14)
   expect read_panel(tab, 2) == "E..." and tab.count(css("#letter-14.taken")) == 1
+}
+
+test "the marks still follow the taps after another tab saves, but not after a reload" {
+  tab = open_unpowered("office-1")
+  for cable in [4, 5, 14, 12] { tab.click(css("#letter-{cable}")) }
+  expect read_marks(tab) == "....11......1.1."
+  enter_words(open_office(), "- de")
+  wait(1s)
+  expect read_panel(tab, 2) == "DE.." and read_marks(tab) == "....11......1.1."
+  tab.reload()
+  expect read_marks(tab) == "....11......11.."
 }
 
 test "the chosen panel's letters are picked out where the marks have left room for them" {

@@ -2,8 +2,8 @@
 import sim
 import test_tabs { css }
 import ../page_helpers {
-  advice_line, is_lit, is_unpowered, lit_panels, open_saved, read_meter, read_panel, read_panels,
-  shows_notice, trace_letter, type_word,
+  advice_line, enter_words, is_lit, is_unpowered, lit_panels, open_saved, press_socket, read_meter,
+  read_panel, read_panels, shows_notice, trace_letter, type_word,
 }
 
 with test_tabs
@@ -25,7 +25,7 @@ test "an unreadable move costs only its own job its moves from there on" {
 }
 
 test "if nothing can be read, every job starts afresh, and the page says so" {
-  saved = each(`{"moves":`, `{"moves":7}`, "[]", "")
+  saved = each("\{", `{"moves":`, `{"moves":7}`, `{"moves":{"office-1":7}}`, "[]", "")
   tab = open_saved(saved)
   expect tab.is_visible("Closet 1") and shows_notice(tab)
   expect read_panel(tab, 1) == "..." and read_meter(tab) == ["0", "$120"]
@@ -152,6 +152,25 @@ test "damage elsewhere leaves a job its power off and its letters" {
 test "a saved letter that couldn't have been typed is a blank" {
   tab = open_saved(unpowered_book.replace("CHEWDE..........", each("Cé7DE", "C<.wDE..........XYZ")))
   expect read_panel(tab, 1) == "C..." and read_panel(tab, 2) == "DE.." and shows_notice(tab)
+}
+
+test "new damage brings the notice back, and each damaged text is kept aside at the next save" {
+  first =
+    `{"moves":{"closet-20":["cut_power"]},"last_job":"closet-20","pencilled":{"closet-20":"SuMRA"}}`
+  tab = open_saved(first)
+  expect read_panels(tab) == "S.M RA. ... ..." and shows_notice(tab)
+  tab.click("Dismiss")
+  enter_words(tab, "- ray")
+  expect (tab.stored(:local, "logbook") else "").contains(`{"closet-20":"S.MRAY......"}`)
+  expect tab.stored(:local, "logbook.unread") == first and not shows_notice(tab)
+
+  second = `{"moves":{"closet-20":["cut_power",7]},"last_job":"closet-20","pencilled":{"closet-20":"SUM........."}}`
+  tab.store(:local, "logbook", second)
+  expect read_panels(tab) == "SUM ... ... ..." and shows_notice(tab)
+  press_socket(tab, 3, 1)
+  expect tab.stored(:local, "logbook.unread") == first
+  type_word(tab, "a")
+  expect tab.stored(:local, "logbook.unread") == second
 }
 
 const won_book = `{"moves":{"closet-1":[{"plug":[0,"DAY"]}],"closet-20":[{"plug":[0,"SUM"]},{"plug":[1,"RAY"]},{"plug":[2,"ASK"]},{"plug":[3,"VET"]}]},"last_job":"closet-20"}`

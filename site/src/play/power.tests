@@ -1,8 +1,9 @@
 // Cutting the power, winning without it, restoring it, and what each of those pays.
-import test_tabs { css, open_blank_tab, wait }
+import test_tabs { css, open_blank_tab, open_tab, wait }
 import ../page_helpers {
-  advice_line, cut_power, enter_words, is_unpowered, lit_panels, open_office, open_unpowered,
-  read_board, read_meter, read_panel, read_panels, restore_power, trace_socket, type_word,
+  advice_line, cut_power, enter_words, is_probing, is_unpowered, lit_panels, open_office,
+  open_unpowered, read_board, read_meter, read_panel, read_panels, restore_power, trace_socket,
+  type_word,
 }
 
 with test_tabs
@@ -65,6 +66,24 @@ test "restoring the power asks first, and then judges the panels from 1 to 4" {
   restore_power(tab)
   expect not is_unpowered(tab) and lit_panels(tab) == [1, 2] and read_panel(tab, 4) == "DAB"
   expect read_meter(tab) == ["0", "$120"]
+}
+
+test "cutting or restoring the power puts the probe down, and declining to restore it doesn't" {
+  tab = open_tab("/?job=closet-20")
+  type_word(tab, "su/")
+  expect is_probing(tab)
+  cut_power(tab)
+  expect not is_probing(tab) and read_meter(tab) == ["0", "$170"]
+
+  tab.press("/")
+  tab.click("Restore the power")
+  tab.press("escape")
+  expect tab.count(css("dialog")) == 0 and is_probing(tab) and is_unpowered(tab)
+
+  restore_power(tab)
+  expect not is_probing(tab)
+  tab.click("M of ARM")
+  expect read_panel(tab, 1) == "SUM" and lit_panels(tab) == [1] and read_meter(tab) == ["0", "$120"]
 }
 
 test "the power can't be cut again once it's been restored" {

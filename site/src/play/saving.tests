@@ -41,6 +41,16 @@ test "the page opens at the job in its link, or else the last one played, or els
   expect read_panel(tab, 1) == "CHEW"
 }
 
+test "a link may pad a job's number, and its moves are saved under the usual name" {
+  tab = open_tab("/?job=closet-02")
+  type_word(tab, "bat")
+  expect tab.is_visible("Closet 2") and lit_panels(tab) == [1]
+  expect tab.stored(:local, "logbook")
+    == `{"moves":{"closet-2":[{"plug":[0,"BAT"]}]},"last_job":"closet-2"}`
+  tab.visit("/")
+  expect read_panel(tab, 1) == "BAT" and lit_panels(tab) == [1] and not shows_notice(tab)
+}
+
 test "a job that was only opened is the one that the page comes back to" {
   tab = open_office()
   tab.click("Office 1")
@@ -70,14 +80,6 @@ test "a tab that hasn't heard of another's trace doesn't pay for it again" {
   tab.store(:local, "logbook", other.stored(:local, "logbook"), is_heard: false)
   trace_end(tab, "Panel 3, letter 1: blank")
   expect read_meter(tab) == ["1", "$150"] and read_panel(tab, 3) == "F..."
-}
-
-test "a damaged logbook gives a fresh game" {
-  tab = open_office()
-  tab.store(:local, "logbook", each("\{", `{"moves":{"office-1":7}}`))
-  tab.reload()
-  type_word(tab, "chew")
-  expect tab.count(css(".lit")) == 1
 }
 
 test "the game can be played when nothing can be saved" {

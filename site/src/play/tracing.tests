@@ -3,8 +3,8 @@ import sim
 import test_tabs { BrowserTab, css, open_tab }
 import ../jobs { Job }
 import ../page_helpers {
-  advice_line, is_lit, is_probing, open_office, press_socket, read_board, read_meter, read_panel,
-  return_to_window, trace_end, trace_socket, type_word,
+  advice_line, click_socket, is_lit, is_probing, lit_panels, open_office, press_socket, read_board,
+  read_meter, read_panel, return_to_window, trace_end, trace_socket, type_word,
 }
 import ../tangle { Panel }
 
@@ -25,11 +25,36 @@ test "a cable can be traced from either end, for ten dollars" {
   expect tab.texts(css(".tag.from-1.to-2")) == ["2"]
 }
 
-test "a double click pays for one trace" {
-  tab = open_office()
-  tab.click("Trace a cable · $10")
-  tab.double_click(css("#socket-2-1"))
-  expect read_meter(tab) == ["1", "$150"]
+test "a trace is described until the player edits or chooses another panel" {
+  tab = open_tab("/?job=closet-20")
+  described = "The U of USE is the second letter of panel 1."
+  trace_end(tab, "U of USE")
+  expect advice_line(tab) == described
+  (key, said) = each(
+    ("left", described),
+    ("right", described),
+    ("down", "Panel 2 needs 1 letter from SKY and 2 from ARM."),
+    ("backspace", "Panel 1 still needs 1 letter from SKY and 1 from ARM."),
+    ("escape", "Panel 1 still needs 1 letter from SKY and 1 from ARM."),
+  )
+  tab.press(key)
+  expect advice_line(tab) == said
+}
+
+test "a trace is still described after clicks on a lit panel, but not after one on a dark panel" {
+  tab = open_tab("/?job=closet-20")
+  click_socket(tab, 2, 1)
+  type_word(tab, "ray")
+  expect lit_panels(tab) == [2]
+  trace_end(tab, "U of USE")
+  for target in ["#panel-2 .name", "#socket-2-1"] {
+    tab.click(css(target))
+    expect tab.count(css("#panel-3.chosen")) == 1
+    expect advice_line(tab) == "The U of USE is the second letter of panel 1."
+  }
+
+  tab.click(css("#panel-4 .name"))
+  expect advice_line(tab) == "Panel 4 needs 2 letters from VAT and 1 from USE."
 }
 
 test "a cable that's already known costs nothing, and the probe waits for another" {
