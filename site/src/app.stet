@@ -7,16 +7,13 @@ import ./help_view { Help }
 import ./job_board_view { JobBoard }
 import ./keys
 import ./receipt_view { Receipt }
+import ./saving
 import ./workbench
 
 // No handler goes around the logbook's rules, or records a move without `play`'s.
-claim never uses Storage.set except [
-  workbench.save_move,
-  workbench.save_opened,
-  workbench.save_letters,
-]
+claim never uses Storage.set except [saving.save_move, saving.save_opened, saving.save_letters]
 
-claim never uses workbench.save_move except [workbench.play]
+claim never uses saving.save_move except [workbench.play]
 
 // A trace is only bought by pressing one end of a cable.
 claim never uses workbench.play except [
@@ -50,7 +47,7 @@ view Page() {
         <span class="wide-only">"How to play"</span>
       </button>
     </header>
-    if workbench.shows_damage { <DamageNotice/> }
+    if saving.shows_damage { <DamageNotice/> }
     <Board/>
     if workbench.game.is_won() { <Receipt/> } else { <Bench/> }
     if @shows_jobs { <JobBoard on.close={@shows_jobs = false}/> }
@@ -63,7 +60,7 @@ view Page() {
 view DamageNotice() {
   <div class="alert warning damage" role="alert">
     <p>"Some saved progress couldn’t be read."</p>
-    <button class="ghost small" on.click={workbench.dismiss_damage()}>"Dismiss"</button>
+    <button class="ghost small" on.click={saving.dismiss_damage()}>"Dismiss"</button>
   </div>
 }
 

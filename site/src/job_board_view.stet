@@ -5,11 +5,12 @@ import ./jobs { Job, Room, jobs_in, jobs_per_room }
 import ./logbook { Progress }
 import ./pay
 import ./receipt_view { Stars }
+import ./saving
 import ./workbench
 
 pub view JobBoard(on.close) {
   var room = workbench.job.room
-  live tally = workbench.book.tally(@room)
+  live tally = saving.book.tally(@room)
 
   <dialog.Dialog class="job-board" aria-label="Jobs" on.close={on.close()}>
     <header>

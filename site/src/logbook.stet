@@ -171,7 +171,7 @@ pub fn Logbook.note_opened(edit self, job: Job) {
 
 pub fn Logbook.letters_of(self, job: Job) -> Str { @pencilled.get(job.id()) else "" }
 
-pub fn Logbook.note_letters(edit self, job: Job, letters: Str) {
+pub fn Logbook.set_pencilled(edit self, job: Job, letters: Str) {
   claim identical(@moves, old @moves) and @letters_of(job) == letters
   claim every other: Job {
     other == job or @letters_of(other) == (old self).letters_of(other)

@@ -4,6 +4,7 @@ import icons { Icon }
 import widgets/toasts
 import ./game { Game }
 import ./pay
+import ./saving
 import ./workbench
 
 const most_words_listed = 6
@@ -19,7 +20,7 @@ pub view Receipt() {
     </div>
     <div class="tools">
       <button on.click={share()}><Icon name={icons.link}/>"Challenge a friend"</button>
-      if workbench.book.next_job(workbench.job) is some(next) {
+      if saving.book.next_job(workbench.job) is some(next) {
         <button class="primary" on.click={workbench.open_next(next)}>
           "Next job"<Icon name={icons.arrow_right}/>
         </button>

@@ -68,7 +68,7 @@ test "every job's letters and winning words are saved whole, with the power on o
   for job in Room.all.flat_map(room => jobs_in(room)) {
     var pencil = Pencil()
     pencil.write(logbook.unplayed(job), Mark { char: 'Z' })
-    book.note_letters(job, pencil.letters(logbook.unplayed(job)))
+    book.set_pencilled(job, pencil.letters(logbook.unplayed(job)))
     if is_power_off { book.record(job, :cut_power) }
     answer = solver.solve(job.tangle(), words.built_in).last() else panic("a job has an answer")
     guess = [answer[0].word, answer[1].word, answer[2].word, answer[3].word]

@@ -1,6 +1,5 @@
 // The job that's open, and all that the player can do to it.
 import router
-import storage
 import ./advice
 import ./fitting { Review }
 import ./game { End, Link, Socket }
@@ -8,27 +7,12 @@ import ./jobs { Job }
 import ./logbook { Logbook, Move }
 import ./pay
 import ./pencil { Mark, Pencil }
-import ./salvage
+import ./saving
 import ./tangle { Panel, panel_count }
-
-const storage_key = "logbook"
-
-// The saved text, if it couldn't be read whole when it was last looked at.
-var damaged_text = find_damage()
-pub var shows_damage = @damaged_text is not none
-
-live saved = storage.slot(
-  storage_key,
-  Logbook(),
-  from_text: salvage.read,
-  on.outside_change: follow_other_tab(),
-)
-
-pub live book = @saved.value
 
 pub var job = first_job()
 pub live tangle = @job.tangle()
-pub live game = @book.game(@job)
+pub live game = saving.book.game(@job)
 
 pub live earnings = pay.earnings(@job.room, @game.trace_count, @game.power)
 
@@ -72,7 +56,7 @@ task catch_up_at_start { catch_up() }
 
 fn first_job() -> Job {
   linked = Job.from_id(router.query("job") else "")
-  linked else Job.from_id(@book.last_job) else Job { room: :closet, number: 1 }
+  linked else Job.from_id(saving.book.last_job) else Job { room: :closet, number: 1 }
 }
 
 pub fn open(next: Job) {
@@ -82,7 +66,7 @@ pub fn open(next: Job) {
   }
 
   put_down_probe()
-  save_opened(next)
+  saving.save_opened(next)
   router.replace("?job={next.id()}")
   catch_up()
 }
@@ -107,7 +91,7 @@ pub fn choose_panel(panel: Panel) {
     @pencil.mark_at(@game, socket) == (old @pencil).mark_at(@game, socket)
   }
 
-  claim play never called and save_letters never called
+  claim play never called and saving.save_letters never called
   claim @is_probing == old @is_probing
 
   if @game.lit[panel] is not none { return }
@@ -130,7 +114,7 @@ pub fn write(mark: Mark) {
   if @game.is_won() { return }
   @pencil.write(@game, mark)
   light_finished_panels()
-  keep_letters()
+  autosave()
   @pencil.leave_lit_panel(@game, was_typing: true)
   put_down_probe()
 }
@@ -172,14 +156,14 @@ pub fn erase() {
   claim not @is_probing
 
   @pencil.erase(@game)
-  keep_letters()
+  autosave()
   put_down_probe()
 }
 
 pub fn cancel() {
   @pencil.interrupt()
   if not @is_probing { @pencil.clear() }
-  keep_letters()
+  autosave()
   put_down_probe()
 }
 
@@ -192,7 +176,7 @@ pub fn change_place(step: Int) { @pencil.change_place(@game, step) }
 
 pub fn cut_power() {
   switch_power(:cut_power)
-  keep_letters()
+  autosave()
 }
 
 pub fn restore_power() {
@@ -201,8 +185,6 @@ pub fn restore_power() {
   switch_power(:restore_power)
   catch_up()
 }
-
-pub fn dismiss_damage() { @shows_damage = false }
 
 fn put_down_probe() {
   @is_probing = false
@@ -229,17 +211,12 @@ fn trace_cable(end: End) {
   catch_up()
 }
 
-fn follow_other_tab() {
-  look_for_damage()
-  catch_up()
-}
-
 // A trace, or a move in another tab, may have completed a word or lit the chosen panel. With the
 // power off, the letters that were saved last are the job's, whichever tab saved them.
-fn catch_up() {
+pub fn catch_up() {
   claim light_finished_panels called
 
-  if @game.is_unpowered() { @pencil.load(@game, @book.letters_of(@job)) }
+  if @game.is_unpowered() { @pencil.load(@game, saving.book.letters_of(@job)) }
   light_finished_panels()
   @pencil.leave_lit_panel(@game, was_typing: false)
   if @game.is_won() { put_down_probe() }
@@ -256,49 +233,16 @@ fn play(move: Move) {
   proved require move is not :trace(_) or @is_probing
   claim not logbook.would_count(old @game, move) or Logbook.record(_, old @job, move) called
 
-  if logbook.would_count(@game, move) { save_move(@job, move) }
+  if logbook.would_count(@game, move) { saving.save_move(@job, move) }
 }
 
-fn keep_letters() {
+// With the power off, the pencilled letters are saved whenever they've changed.
+fn autosave() {
   if not @game.is_unpowered() { return }
   letters = @pencil.letters(@game)
-  if letters == @book.letters_of(@job) { return }
-  save_letters(@job, letters)
+  if letters == saving.book.letters_of(@job) { return }
+  saving.save_letters(@job, letters)
 
   // On its way, the save may have heard of another tab's letters, which these have now replaced.
   @pencil.load(@game, letters)
-}
-
-// These three are all that can save, and each does it by one of the logbook's methods.
-fn save_move(played: Job, move: Move) {
-  keep_damage_aside()
-  @saved.change(book => book.record(played, move))
-}
-
-fn save_opened(opened: Job) {
-  keep_damage_aside()
-  @saved.change(book => book.note_opened(opened))
-}
-
-fn save_letters(worked: Job, letters: Str) {
-  keep_damage_aside()
-  @saved.change(book => book.note_letters(worked, letters))
-}
-
-// The slot only does this for text that gives it no value, and salvage always gives it one.
-fn keep_damage_aside() {
-  look_for_damage()
-  if @damaged_text is some(text) { _ = Storage.set(:local, "{storage_key}.unread", text) }
-}
-
-fn look_for_damage() {
-  found = find_damage()
-  if found is not none and found != @damaged_text { @shows_damage = true }
-  @damaged_text = found
-}
-
-// The saved text, if it can't be read whole.
-fn find_damage() -> Text? {
-  text = try Storage.get(:local, storage_key)
-  if salvage.is_whole(text) { none } else { text }
 }
