@@ -5,7 +5,6 @@ import ./game { End, Game, Power, has_words, traces_are_limited }
 import ./jobs { Job, JobNumber, Room, jobs_in, jobs_per_room }
 import ./pay
 import ./tangle { Panel, Wiring, panel_count }
-import ./words
 
 pub type Move =
   | trace(end: End)
@@ -18,10 +17,10 @@ Move is Json
 
 // Each field knows a job by its id.
 pub type Logbook {
-  moves: Map<Text, List<Move>> = Map(),
+  pub readonly moves: Map<Text, List<Move>> = Map(),
   pub readonly last_job: Text = "",
   // The letters that were last pencilled in with the power off. They aren't binding, as moves are.
-  pencilled: Map<Text, Text> = Map(),
+  pub readonly pencilled: Map<Text, Text> = Map(),
 }
   // A move is never changed or removed once it's been recorded.
   claim every method { @extends(old self) }
@@ -41,48 +40,6 @@ pub fn Logbook.restored(
   take pencilled: Map<Text, Text>,
 ) -> Logbook {
   Logbook { moves, last_job, pencilled }
-}
-
-// The logbook without any job that the page doesn't know, any letter that couldn't have been typed,
-// or a job's moves from the first with a word that isn't in the list.
-pub fn Logbook.known_part(self) -> Logbook {
-  var moves = Map<Text, List<Move>>()
-  for id, all in @moves {
-    if job_saved_as(id) is none { continue }
-    count = all.find_where(has_unknown_word) else all.size
-    if count > 0 or all.is_empty() { moves[id] = all[..count] }
-  }
-
-  var pencilled = Map<Text, Text>()
-  for id, letters in @pencilled {
-    if job_saved_as(id) is some(job) { pencilled[id] = known_letters(job, letters) }
-  }
-
-  Logbook { moves, last_job: job_saved_as(@last_job)?.id() else "", pencilled }
-}
-
-// A link may say "closet-02", but moves under that name would never be found.
-fn job_saved_as(id: Str) -> Job? {
-  job = try Job.from_id(id)
-  if job.id() == id { job } else { none }
-}
-
-fn has_unknown_word(move: Move) -> Bool {
-  match move {
-    :plug(_, word) => not words.built_in.has(word)
-    :plug_all(guess) => not guess.all(word => words.built_in.has(word))
-    :trace(_) | :cut_power | :restore_power => false
-  }
-}
-
-// A capital or a dot for each of the job's sockets.
-fn known_letters(job: Job, letters: Str) -> Text {
-  List
-    .filled_by(panel_count * job.room.word_size, at => {
-      char = letters.bytes.get(at) else '.'
-      if char is 'A'..='Z' { char } else { '.' }
-    })
-    .utf8_lossy()
 }
 
 fn Logbook.moves_of(self, job: Job) -> [Move] { @moves.get(job.id()) else [] }

@@ -2,6 +2,7 @@
 // binding. A word only counts once the game has lit its panel.
 import ./game { Game, Link, Socket }
 import ./logbook { Move }
+import ./saved_letters
 import ./tangle { Panel, panel_count }
 
 // `tapped` is the cable whose letter was tapped, if the letter wasn't typed.
@@ -20,19 +21,20 @@ pub type Pencil {
 
 pub fn Pencil.new() -> Pencil { Pencil {} }
 
-// The pencilled letters as they're saved: one for each socket in turn, with a dot for a blank.
+// The pencilled letters as they're saved.
 pub fn Pencil.letters(self, game: Game) -> Text {
-  all_sockets(game).map(socket => "{Char(@marks.get(socket)?.char else '.')}").join("")
+  saved_letters.encode(all_sockets(game).map(socket => @marks.get(socket)?.char))
 }
 
-// Takes up saved letters in place of its own. The cursor stays where it is.
+// Takes up saved letters in place of its own. The cursor stays where it is, and a letter that
+// hasn't changed still knows which cable was tapped for it.
 pub fn Pencil.load(edit self, game: Game, letters: Str) {
-  for at, socket in all_sockets(game) {
-    char = letters.bytes.get(at) else '.'
-    if char is not 'A'..='Z' {
-      _ = @marks.swap_remove(socket)
-    } else if @marks.get(socket)?.char != char {
-      @marks[socket] = Mark { char }
+  sockets = all_sockets(game)
+  for at, letter in saved_letters.decode(letters, sockets.size) {
+    socket = sockets[at]
+    match letter {
+      none => _ = @marks.swap_remove(socket)
+      some(char) => if @marks.get(socket)?.char != char { @marks[socket] = Mark { char } }
     }
   }
 }

@@ -1,15 +1,53 @@
-// What can still be read of a saved logbook that's damaged.
+// What counts as damage to a saved logbook, and what can still be read of one that's damaged.
+// A text is damaged if it doesn't decode exactly, or holds anything that `known_part` leaves out.
 import json { RawJson }
-import ./jobs { Room, jobs_in }
+import ./jobs { Job, Room, jobs_in }
 import ./logbook { Logbook, Move }
+import ./saved_letters
+import ./tangle { panel_count }
+import ./words
 
 // Whether every part of the text can be read.
 pub fn is_whole(text: Str) -> Bool {
   book = json.decode_strict<Logbook>(text) catch _ { return false }
-  book.known_part() == book
+  known_part(book) == book
 }
 
-pub fn read(text: Str) -> Logbook? { decode_what_is_left(text).known_part() }
+pub fn read(text: Str) -> Logbook? { known_part(decode_what_is_left(text)) }
+
+// The logbook without any job that the page doesn't know, any letter that couldn't have been typed,
+// or a job's moves from the first with a word that isn't in the list.
+fn known_part(book: Logbook) -> Logbook {
+  var moves = Map<Text, List<Move>>()
+  for id, all in book.moves {
+    if job_saved_as(id) is none { continue }
+    count = all.find_where(has_unknown_word) else all.size
+    if count > 0 or all.is_empty() { moves[id] = all[..count] }
+  }
+
+  var pencilled = Map<Text, Text>()
+  for id, text in book.pencilled {
+    job = job_saved_as(id) else continue
+    letters = saved_letters.decode(text, panel_count * job.room.word_size)
+    pencilled[id] = saved_letters.encode(letters)
+  }
+
+  Logbook.restored(moves, job_saved_as(book.last_job)?.id() else "", pencilled)
+}
+
+// A link may say "closet-02", but moves under that name would never be found.
+fn job_saved_as(id: Str) -> Job? {
+  job = try Job.from_id(id)
+  if job.id() == id { job } else { none }
+}
+
+fn has_unknown_word(move: Move) -> Bool {
+  match move {
+    :plug(_, word) => not words.built_in.has(word)
+    :plug_all(guess) => not guess.all(word => words.built_in.has(word))
+    :trace(_) | :cut_power | :restore_power => false
+  }
+}
 
 // Each job keeps its moves up to the first that can't be read. Any later ones would be played on a
 // different game, and might show other cables than they did.

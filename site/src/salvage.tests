@@ -2,7 +2,6 @@
 import json
 import ./pencil { Mark, Pencil }
 import ./solver
-import ./words
 
 // This has every field and every kind of move, as the page writes them.
 const sample = `{"moves":{"closet-1":[{"plug":[0,"DAY"]},{"trace":{"left":7}}],"closet-20":["cut_power",{"plug_all":["SUM","ARK","SAY","VET"]}],"office-1":["cut_power",{"trace":{"right":{"panel":2,"place":0}}},"restore_power"]},"last_job":"office-1","pencilled":{"closet-20":"SUMARKSAYVET","office-1":"CHEWDE.........."}}`
