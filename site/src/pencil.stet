@@ -8,18 +8,33 @@ import ./tangle { Panel, panel_count }
 // `tapped` is the cable whose letter was tapped, if the letter wasn't typed.
 pub data Mark { char: u8, tapped: Int? = none }
 
+// How far the player has got in the chosen panel. The place is past the last socket once a whole
+// word has been entered.
+type Position =
+  | at(place: Int)
+  // The last thing that the player did was to enter the traced letter just before this place.
+  | after_traced(place: Int)
+  // The last word lit before its ending was entered, since those letters were already in place.
+  // The player may yet enter them.
+  | awaiting(place: Int, ending: List<u8>)
+
 pub type Pencil {
   pub readonly panel: Panel = 0,
-  // The place for the next letter. It's past the end once the whole word has been typed.
-  place: Int = 0,
-  // Whether the last thing that the player did was to enter a letter that was already traced.
-  has_just_passed: Bool = false,
+  position: Position = :at(0),
   marks: Map<Socket, Mark> = Map(),
-  // A word whose ending was already in place lights before it's all typed. This is that ending.
-  overrun: List<u8> = [],
 }
 
 pub fn Pencil.new() -> Pencil { Pencil {} }
+
+fn Pencil.place(self) -> Int {
+  match @position {
+    :at(place) | :after_traced(place) | :awaiting(place, _) => place
+  }
+}
+
+fn Pencil.ending(self) -> [u8] {
+  if @position is :awaiting(_, ending) { ending } else { [] }
+}
 
 // The pencilled letters as they're saved.
 pub fn Pencil.letters(self, game: Game) -> Text {
@@ -55,17 +70,16 @@ pub fn Pencil.for_game(game: Game) -> Pencil {
 
 pub fn Pencil.move_to(edit self, socket: Socket) {
   @panel = socket.panel
-  @place = socket.place
-  @interrupt()
+  @position = :at(socket.place)
 }
 
 // Moves on from a panel that has lit. If the player goes on to type the rest of its word, those
 // letters are dropped, and don't spill into the next panel.
 pub fn Pencil.leave_lit_panel(edit self, game: Game, was_typing: Bool) {
   word = game.lit[@panel] else return
-  rest = word.bytes[@place..].map(char => char)
+  ending = word.bytes[@place()..].map(char => char)
   @change_panel(game, 1)
-  if was_typing { @overrun = rest }
+  if was_typing { @position = :awaiting(@place(), ending) }
 }
 
 // After a trace from one of the panel's sockets. If the open ones are all blank or all pencilled,
@@ -74,25 +88,23 @@ pub fn Pencil.follow_trace(edit self, game: Game) {
   claim identical(@marks, old @marks) and @panel == old @panel
 
   @interrupt()
-  places = @free_places(game)
+  places = @open_places(game)
   is_empty = places.all(place => not @marks.has(Socket { panel: @panel, place }))
   is_full = places.all(place => @marks.has(Socket { panel: @panel, place }))
-  if is_empty or is_full { @place = 0 }
+  if is_empty or is_full { @position = :at(0) }
 }
 
-// Takes this letter as the next of the last word's ending, if it is that.
-pub fn Pencil.passes_ending(edit self, char: u8) -> Bool {
-  is_ending = @overrun.first() == char
-  if is_ending { _ = @overrun.remove(0) }
-  is_ending
+// Whether this letter is the next of the last word's ending.
+fn Pencil.awaits(self, char: u8) -> Bool { @ending().first() == char }
+
+// Stops waiting for this letter, if it's the next of the last word's ending.
+pub fn Pencil.cross_off_ending(edit self, char: u8) {
+  if @awaits(char) { @position = :awaiting(@place(), @ending()[1..]) }
 }
 
 // The player has done something other than type, so their next letter doesn't carry on from the
 // last.
-pub fn Pencil.interrupt(edit self) {
-  @overrun = []
-  @has_just_passed = false
-}
+pub fn Pencil.interrupt(edit self) { @position = :at(@place()) }
 
 // Moves to the start of the next dark panel, going down for a step of 1, and up for -1.
 pub fn Pencil.change_panel(edit self, game: Game, step: Int) {
@@ -106,16 +118,15 @@ pub fn Pencil.change_panel(edit self, game: Game, step: Int) {
 }
 
 pub fn Pencil.change_place(edit self, game: Game, step: Int) {
-  @interrupt()
   from = @cursor(game)?.place else game.tangle.socket_count(@panel)
-  places = @free_places(game)
+  places = @open_places(game)
   next = if step > 0 {
     places.first_where(place => place > from)
   } else {
     places.last_where(place => place < from)
   }
 
-  @place = next else from
+  @position = :at(next else from)
 }
 
 // The socket that the next letter goes in, unless the word is complete.
@@ -124,19 +135,17 @@ pub fn Pencil.cursor(self, game: Game) -> Socket? {
   spec size = game.tangle.socket_count(@panel)
   claim if result is some(socket) {
     socket.panel == @panel
-      and max(@place, 0) <= socket.place < size
+      and max(@place(), 0) <= socket.place < size
       and game.char_at(socket) is none
   }
 
   claim every place in 0..size {
-    if place >= @place and game.char_at(Socket { panel: @panel, place }) is none {
+    if place >= @place() and game.char_at(Socket { panel: @panel, place }) is none {
       result is some(socket) and socket.place <= place
     }
   }
 
-  @free_places(game)
-    .first_where(place => place >= @place)
-    .map(place => Socket { panel: @panel, place })
+  @first_open_socket(game, @place())
 }
 
 // A mark is forgotten once its socket's cable is known.
@@ -237,16 +246,16 @@ pub fn Pencil.write(edit self, game: Game, mark: Mark) {
   claim if (old self).takes(game, mark) {
     (old self).cursor(game) is some(chosen)
       and @next_place(game) == chosen.place + 1
-      and @overrun.is_empty()
+      and @ending().is_empty()
   }
 
   // A letter that matches the traced one that's next is taken as that letter, and erases nothing.
   spec next = Socket { panel: old @panel, place: (old self).next_place(game) }
-  claim if old @overrun.is_empty() and game.char_at(next) == mark.char {
+  claim if old @ending().is_empty() and game.char_at(next) == mark.char {
     identical(@marks, old @marks)
-      and @place == next.place + 1
-      and @next_place(game) == @place
-      and @overrun.is_empty()
+      and @place() == next.place + 1
+      and @next_place(game) == @place()
+      and @ending().is_empty()
   }
 
   claim @panel == old @panel
@@ -254,56 +263,56 @@ pub fn Pencil.write(edit self, game: Game, mark: Mark) {
     socket.panel == @panel or @marks.get(socket) == old @marks.get(socket)
   }
 
-  if mark.tapped is none and @passes_ending(mark.char) { return }
-  @overrun = []
-  @place = @next_place(game)
-  prove @cursor(game) == (old self).cursor(game)
-  if @passes_over(game, mark.char) { return }
-  if @cursor(game) is none {
-    // A letter after a whole word begins the next guess.
-    if @word(game, @panel) is not none { @clear() } else { @place = 0 }
-    if @passes_over(game, mark.char) { return }
+  if mark.tapped is none and @awaits(mark.char) { return @cross_off_ending(mark.char) }
+  onward = @socket_for(game, mark.char, @next_place(game))
+  if @begins_new_word(game, onward) { @clear() }
+
+  // A letter that has no socket ahead of it goes round to the start of the panel.
+  socket = onward else @socket_for(game, mark.char, 0) else return
+  if game.char_at(socket) is none {
+    @marks[socket] = mark
+    @position = :at(socket.place + 1)
+  } else {
+    @position = :after_traced(socket.place + 1)
+  }
+}
+
+// Where the next letter falls in the word. The first open socket stands for the word's start,
+// unless the player is partway through entering the traced letters before it.
+fn Pencil.next_place(self, game: Game) -> Int {
+  if @position is :after_traced(place) { return place }
+  is_at_first = every place in 0..@place() {
+    game.char_at(Socket { panel: @panel, place }) is not none
   }
 
-  socket = @cursor(game) else return
+  if is_at_first { 0 } else { @place() }
+}
 
-  // A letter in a whole word's first open socket begins one too, or a mix of the two could light.
-  if @free_places(game).first() == socket.place and @word(game, @panel) is not none { @clear() }
-  @marks[socket] = mark
-  @place = socket.place + 1
+// The socket at this place if the letter is traced there, or else the first open one from there on.
+fn Pencil.socket_for(self, game: Game, char: u8, from: Int) -> Socket? {
+  next = Socket { panel: @panel, place: from }
+  if game.char_at(next) == char { next } else { @first_open_socket(game, from) }
+}
+
+// In a full panel, a letter begins a new word if it comes after the last socket, or is for the
+// first open one. Otherwise a mix of the two words could light.
+fn Pencil.begins_new_word(self, game: Game, onward: Socket?) -> Bool {
+  (onward is none or onward == @first_open_socket(game, 0)) and @word(game, @panel) is not none
 }
 
 // Whether every socket of the panel holds a letter, and the cursor has passed no open one.
 spec fn Pencil.is_at_start_of_guess(self, game: Game) -> Bool {
   every place in 0..game.tangle.socket_count(@panel) {
     socket = Socket { panel: @panel, place }
-    game.char_at(socket) is not none or (place >= @place and @marks.has(socket))
+    game.char_at(socket) is not none or (place >= @place() and @marks.has(socket))
   }
 }
 
 // Whether the letter is for the cursor's socket, and isn't one that's already in place.
 spec fn Pencil.takes(self, game: Game, mark: Mark) -> Bool {
   @cursor(game) is not none
-    and (@overrun.first() != mark.char or mark.tapped is not none)
+    and (@ending().first() != mark.char or mark.tapped is not none)
     and game.char_at(Socket { panel: @panel, place: @next_place(game) }) != mark.char
-}
-
-// Where the next letter falls in the word. The first open socket stands for the word's start,
-// unless the player is partway through entering the traced letters before it.
-fn Pencil.next_place(self, game: Game) -> Int {
-  is_at_first = every place in 0..@place {
-    game.char_at(Socket { panel: @panel, place }) is not none
-  }
-
-  if is_at_first and not @has_just_passed { 0 } else { @place }
-}
-
-// Steps over the socket that's next, if this letter is already known to be there.
-fn Pencil.passes_over(edit self, game: Game, char: u8) -> Bool {
-  is_known = game.char_at(Socket { panel: @panel, place: @place }) == char
-  if is_known { @place += 1 }
-  @has_just_passed = is_known
-  is_known
 }
 
 // Erases the letter under the cursor, or else the one before it.
@@ -316,12 +325,19 @@ pub fn Pencil.erase(edit self, game: Game) {
 pub fn Pencil.clear(edit self) {
   panel = @panel
   @marks.retain((socket, _) => socket.panel != panel)
-  @place = 0
+  @position = :at(0)
 }
 
-fn Pencil.free_places(self, game: Game) -> List<Int> {
+// A socket is open if its cable hasn't been traced or combed.
+fn Pencil.open_places(self, game: Game) -> List<Int> {
   places = List.filled_by(game.tangle.socket_count(@panel), place => place)
   places.filter(place => game.char_at(Socket { panel: @panel, place }) is none)
+}
+
+fn Pencil.first_open_socket(self, game: Game, from: Int) -> Socket? {
+  @open_places(game)
+    .first_where(place => place >= from)
+    .map(place => Socket { panel: @panel, place })
 }
 
 // What the player can do to the pencil between letters. `stay` is a click that doesn't move it.
@@ -339,7 +355,7 @@ pub proof fn whole_word_is_kept(earlier: Pencil, game: Game, route: Route, word:
       == word[place].char
   }
 
-  prove start.overrun.is_empty() and not start.has_just_passed
+  prove start.position is :at(_)
 }
 
 // So is one who has just traced a socket there, wherever in the panel that was.
@@ -412,7 +428,7 @@ fn Pencil.after_word(take self, game: Game, word: [Mark]) -> Pencil {
 // whole, so long as those were all traced.
 spec fn Pencil.has_entered(self, game: Game, word: [Mark], count: Int) -> Bool {
   word.size == game.tangle.socket_count(@panel)
-    and @overrun.is_empty()
+    and @ending().is_empty()
     and @next_place(game) == count
     and (every place in 0..word.size {
       game.char_at(Socket { panel: @panel, place }) is none

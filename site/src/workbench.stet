@@ -132,7 +132,7 @@ pub fn press_letter(cable: Int) {
   char = @tangle.letters[cable].char
   if @game.link_at(:left(cable)) is some(link) and link.socket.panel != @pencil.panel {
     // It may still be the ending of the word that has just lit.
-    _ = @pencil.passes_ending(char)
+    @pencil.cross_off_ending(char)
   } else {
     write(Mark { char, tapped: cable })
   }
@@ -161,8 +161,7 @@ pub fn erase() {
 }
 
 pub fn cancel() {
-  @pencil.interrupt()
-  if not @is_probing { @pencil.clear() }
+  if @is_probing { @pencil.interrupt() } else { @pencil.clear() }
   autosave()
   put_down_probe()
 }
