@@ -65,7 +65,7 @@ view Advice() {
     if workbench.is_probing {
       <p class="probing">"Pick a letter on the left, or a blank on the right."</p>
       <small>"You’ll see where its cable runs. Press Trace again to keep your money."</small>
-    } else if workbench.just_traced is some(link) {
+    } else if workbench.probe is :just_traced(link) {
       <p>{advice.describe_trace(@game, link)}</p>
       <small>{advice.needs(@game, @panel)}</small>
     } else if workbench.fault is some(fault) {

@@ -170,7 +170,7 @@ view RightLetter(socket: Socket) {
 
   fn press() {
     workbench.press_socket(socket)
-    if workbench.just_traced?.socket == socket { focus_cursor() }
+    if workbench.probe.has_just_traced(:right(socket)) { focus_cursor() }
   }
 
   <button

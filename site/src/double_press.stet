@@ -14,8 +14,7 @@ pub fn begin(end: End, press: PointerEvent) {
   @is_repeat = @last_click is some((clicked, time))
     and clicked == end
     and press.time_stamp - time < longest_gap_ms
-    and workbench.just_traced is some(link)
-    and link.has_end(end)
+    and workbench.probe.has_just_traced(end)
 }
 
 // Returns whether to act on the click. One that comes from Enter or Space has no count.

@@ -44,7 +44,10 @@ fn run(action: Action) {
   match action {
     :erase => workbench.erase()
     :cancel => workbench.cancel()
-    :probe => toggle_probe()
+    :probe => {
+      workbench.toggle_probe()
+      if workbench.is_probing { aim_at_a_socket() }
+    }
     :panel_above => workbench.change_panel(-1)
     :panel_below => workbench.change_panel(1)
     :place_before => workbench.change_place(-1)
@@ -53,9 +56,8 @@ fn run(action: Action) {
 }
 
 // Enter needs a socket to pick. Past the end of a word, that's the one where the next word begins.
-fn toggle_probe() {
-  workbench.toggle_probe()
-  if workbench.is_probing and workbench.cursor is none {
+fn aim_at_a_socket() {
+  if workbench.cursor is none {
     workbench.select(Socket { panel: workbench.pencil.panel, place: 0 })
   }
 }

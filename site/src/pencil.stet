@@ -78,7 +78,7 @@ pub fn Pencil.move_to(edit self, socket: Socket) {
 pub fn Pencil.leave_lit_panel(edit self, game: Game, was_typing: Bool) {
   word = game.lit[@panel] else return
   ending = word.bytes[@place()..].map(char => char)
-  @change_panel(game, 1)
+  if @next_dark_panel(game, 1) is some(panel) { @move_to(Socket { panel, place: 0 }) }
   if was_typing { @position = :awaiting(@place(), ending) }
 }
 
@@ -106,15 +106,14 @@ pub fn Pencil.cross_off_ending(edit self, char: u8) {
 // last.
 pub fn Pencil.interrupt(edit self) { @position = :at(@place()) }
 
-// Moves to the start of the next dark panel, going down for a step of 1, and up for -1.
-pub fn Pencil.change_panel(edit self, game: Game, step: Int) {
+// This goes down for a step of 1 and up for -1, and wraps round.
+pub fn Pencil.next_dark_panel(self, game: Game, step: Int) -> Panel? {
   for distance in 1..=panel_count {
     panel = (@panel + step * distance).floor_mod(panel_count)
-    if game.lit[panel] is none {
-      @move_to(Socket { panel, place: 0 })
-      return
-    }
+    if game.lit[panel] is none { return panel }
   }
+
+  none
 }
 
 pub fn Pencil.change_place(edit self, game: Game, step: Int) {

@@ -73,11 +73,10 @@ test "moving between panels wraps round, skips lit ones, and keeps their letters
   var game = sample_game(), pencil = Pencil()
   game.plug(1, "LOVE")
   type_letters(edit pencil, game, "LI")
-  pencil.change_panel(game, 1)
-  expect pencil.panel == 2
+  expect pencil.next_dark_panel(game, 1) == 2
+  pencil.move_to(socket(2, 0))
   pencil.clear()
-  pencil.change_panel(game, -1)
-  expect pencil.panel == 0 and first_panel(pencil, game) == "LI__"
-  pencil.change_panel(game, -1)
-  expect pencil.panel == 3
+  expect pencil.next_dark_panel(game, -1) == 0
+  pencil.move_to(socket(0, 0))
+  expect first_panel(pencil, game) == "LI__" and pencil.next_dark_panel(game, -1) == 3
 }

@@ -2,11 +2,12 @@
 import router
 import ./advice
 import ./fitting { Review }
-import ./game { End, Link, Socket }
+import ./game { End, Socket }
 import ./jobs { Job }
 import ./logbook { Logbook, Move }
 import ./pay
 import ./pencil { Mark, Pencil }
+import ./probe { Probe }
 import ./saving
 import ./tangle { Panel, panel_count }
 
@@ -18,11 +19,8 @@ pub live earnings = pay.earnings(@job.room, @game.trace_count, @game.power)
 
 pub var pencil = Pencil.for_game(@game)
 
-// Tracing costs money, so it takes two steps: pick up the probe, and then touch a cable's end.
-pub var is_probing = false
-
-// The cable that was just traced, until the player does something else.
-pub var just_traced: Link? = none
+pub var probe = Probe.down
+pub live is_probing = @probe is :in_hand
 
 pub live cursor = @pencil.cursor(@game)
 pub live fault = advice.find_fault(@game, @pencil)
@@ -79,9 +77,7 @@ pub fn open_next(next: Job) {
 }
 
 pub fn select(socket: Socket) {
-  if @game.lit[socket.panel] is not none or @cursor == socket { return }
-  @pencil.move_to(socket)
-  @just_traced = none
+  if @cursor != socket { go_to(socket) }
 }
 
 // Goes to the start of a dark panel's word.
@@ -94,9 +90,7 @@ pub fn choose_panel(panel: Panel) {
   claim play never called and saving.save_letters never called
   claim @is_probing == old @is_probing
 
-  if @game.lit[panel] is not none { return }
-  @pencil.move_to(Socket { panel, place: 0 })
-  @just_traced = none
+  go_to(Socket { panel, place: 0 })
 }
 
 pub fn write(mark: Mark) {
@@ -148,8 +142,7 @@ pub fn press_socket(socket: Socket) {
 
 pub fn toggle_probe() {
   @pencil.interrupt()
-  @is_probing = not @is_probing and not @game.is_won()
-  @just_traced = none
+  @probe = if @is_probing or @game.is_won() { :down } else { :in_hand }
 }
 
 pub fn erase() {
@@ -167,8 +160,7 @@ pub fn cancel() {
 }
 
 pub fn change_panel(step: Int) {
-  @pencil.change_panel(@game, step)
-  @just_traced = none
+  if @pencil.next_dark_panel(@game, step) is some(panel) { choose_panel(panel) }
 }
 
 pub fn change_place(step: Int) { @pencil.change_place(@game, step) }
@@ -185,10 +177,14 @@ pub fn restore_power() {
   catch_up()
 }
 
-fn put_down_probe() {
-  @is_probing = false
-  @just_traced = none
+// Moves the pencil, unless the panel is lit. A probe that's in hand stays there.
+fn go_to(socket: Socket) {
+  if @game.lit[socket.panel] is not none { return }
+  @pencil.move_to(socket)
+  if @probe is :just_traced(_) { put_down_probe() }
 }
+
+fn put_down_probe() { @probe = :down }
 
 fn switch_power(move: Move) {
   proved require move is :cut_power | :restore_power
@@ -204,8 +200,7 @@ fn trace_cable(end: End) {
 
   if @game.link_at(end) is not none { return }
   play(:trace(end))
-  @is_probing = false
-  @just_traced = @game.link_at(end)
+  @probe = if @game.link_at(end) is some(link) { :just_traced(link) } else { :down }
   if end is :right(_) { @pencil.follow_trace(@game) }
   catch_up()
 }
