@@ -3,7 +3,7 @@ import browser
 import icons { Icon }
 import ./advice
 import ./cables_view { Cables }
-import ./double_press
+import ./double_press { CableEnd }
 import ./game { Socket }
 import ./layout { Side }
 import ./screen
@@ -78,16 +78,16 @@ view LeftLetter(cable: Int) {
     (none, none) => ""
   }
 
-  <button
+  <CableEnd
+    end={:left(cable)}
     class="plain letter"
     id="letter-{cable}"
     class.offered={advice.might_reach(workbench.game, cable, workbench.pencil.panel)}
     class.taken={@goes_to is none and workbench.likely_links.any(link => link.cable == cable)}
     class.known={@goes_to is not none}
     aria-label="{@name}{@state}"
-    on.mousedown={double_press.begin(:left(cable), event)}
     on.mouseup={drop_focus()}
-    on.click={if double_press.finish(:left(cable), event) { workbench.press_letter(cable) }}
+    on.press={workbench.press_letter(cable)}
   >
     "{Char(@letter.char)}"
     if @goes_to is some(to) {
@@ -95,7 +95,7 @@ view LeftLetter(cable: Int) {
     } else if @used_in is some(to) {
       <span class="used">"{to + 1}"</span>
     }
-  </button>
+  </CableEnd>
 }
 
 view RightPanel(panel: Panel) {
@@ -173,7 +173,8 @@ view RightLetter(socket: Socket) {
     if workbench.probe.has_just_traced(:right(socket)) { focus_cursor() }
   }
 
-  <button
+  <CableEnd
+    end={:right(socket)}
     class="plain socket from-{@from else -1}"
     id={socket_id(socket)}
     class.known={@known is not none}
@@ -181,17 +182,11 @@ view RightLetter(socket: Socket) {
     style.--place={socket.place}
     aria-label="Panel {socket.panel + 1}, letter {socket.place + 1}: {@shown else "blank"}"
     on.focus={workbench.select(socket)}
-    on.mousedown={
-      event.stop_propagation()
-      double_press.begin(:right(socket), event)
-
-      // Taking the focus would bring the cursor back here.
-      if double_press.is_repeat { event.prevent_default() }
-    }
-    on.click={if double_press.finish(:right(socket), event) { press() }}
+    on.mousedown={event.stop_propagation()}
+    on.press={press()}
   >
     {@shown else ""}
-  </button>
+  </CableEnd>
 }
 
 // Enter, Space and a return to the window all choose the socket that has the focus. So once the
