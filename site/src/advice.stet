@@ -33,7 +33,7 @@ pub fn likely_links(game: Game, pencil: Pencil, marked: [Link] = []) -> List<Lin
   prove every patch: Patch {
     if could_hold(game, pencil, patch) {
       routes.has(cables_at(patch.cables, sockets))
-        and agrees_with_shown(game, cables_at(patch.cables, sockets), sockets)
+        and game.agrees_with_shown(cables_at(patch.cables, sockets), sockets)
     }
   } by {
     part_of_patch(game.tangle, patch.cables, sockets, patch.cables.size)
@@ -43,7 +43,7 @@ pub fn likely_links(game: Game, pencil: Pencil, marked: [Link] = []) -> List<Lin
 
   prove every route in routes {
     every word: Text {
-      if agrees_with_shown(game, route, sockets) and pencil.spells(game, pencil.panel, word) {
+      if game.agrees_with_shown(route, sockets) and pencil.spells(game, pencil.panel, word) {
         could_hold(game, pencil, Patch { word, cables: route })
       }
     }
@@ -52,7 +52,7 @@ pub fn likely_links(game: Game, pencil: Pencil, marked: [Link] = []) -> List<Lin
   }
 
   choices = routes
-    .filter(route => agrees_with_shown(game, route, sockets))
+    .filter(route => game.agrees_with_shown(route, sockets))
     .map(route => List.filled_by(route.size, at => Link { cable: route[at], socket: sockets[at] }))
 
   // Where a letter is on the left twice, use the one that was tapped, or else one that isn't
@@ -63,12 +63,6 @@ pub fn likely_links(game: Game, pencil: Pencil, marked: [Link] = []) -> List<Lin
       links.count(link => marked.any(other => other.cable == link.cable)),
     )
   )
-}
-
-fn agrees_with_shown(game: Game, route: [Int], sockets: [Socket]) -> Bool {
-  route.size == sockets.size and every at in 0..route.size {
-    game.shown.all(known => (known.cable == route[at]) == (known.socket == sockets[at]))
-  }
 }
 
 // The sockets of the pencil's panel that hold a letter, and those letters.

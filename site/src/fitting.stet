@@ -9,8 +9,8 @@ import ./words
 
 part proofs/fitting
 
-// The word in each panel, or none for a panel that isn't full or isn't being asked about.
-type Guess = [Text?; panel_count]
+// The word in each panel, or none for one that isn't full. A guess, unlike this, has all four.
+type Draft = [Text?; panel_count]
 
 pub data Review {
   // The full panels whose words fit, and those whose words don't.
@@ -49,14 +49,14 @@ pub fn review(game: Game, pencil: Pencil) -> Review {
     result.wiring.is_empty()
   }
 
-  guess = pencilled_words(game, pencil)
-  fitting = all_panels.filter(to => fits(game, guess, to))
-  misfits = all_panels.filter(to => guess[to] is not none and not fitting.has(to))
-  if find_clash(game, guess) is some(clash) { return Review { fitting, misfits, clash } }
+  draft = pencilled_words(game, pencil)
+  fitting = all_panels.filter(to => fits(game, draft, to))
+  misfits = all_panels.filter(to => draft[to] is not none and not fitting.has(to))
+  if find_clash(game, draft) is some(clash) { return Review { fitting, misfits, clash } }
 
   // Where there's a choice of cables, use those that were tapped.
-  prove is_ascending(fitting) and not is_clash(game, guess, fitting)
-  choices = group_wirings(game, guess, fitting)
+  prove is_ascending(fitting) and not is_clash(game, draft, fitting)
+  choices = group_wirings(game, draft, fitting)
   prove not choices.is_empty()
   wiring = choices.min_by(wiring => pencil.untapped_count(game, links_of(wiring)))
     else panic("words that don't clash can be wired")
@@ -74,14 +74,14 @@ pub fn links_of(wiring: Wiring) -> List<Link> {
   links
 }
 
-fn pencilled_words(game: Game, pencil: Pencil) -> Guess {
+fn pencilled_words(game: Game, pencil: Pencil) -> Draft {
   [pencil.word(game, 0), pencil.word(game, 1), pencil.word(game, 2), pencil.word(game, 3)]
 }
 
-fn fits(game: Game, guess: Guess, to: Panel) -> Bool {
-  claim result == has_fitting_word(game, guess, to)
+fn fits(game: Game, draft: Draft, to: Panel) -> Bool {
+  claim result == has_fitting_word(game, draft, to)
 
-  guess[to] is some(word) and not ways_to_wire(game, to, word).is_empty()
+  draft[to] is some(word) and not ways_to_wire(game, to, word).is_empty()
 }
 
 fn ways_to_wire(game: Game, to: Panel, word: Str) -> List<Patch> {
@@ -91,17 +91,9 @@ fn ways_to_wire(game: Game, to: Panel, word: Str) -> List<Patch> {
   }
 
   if not words.built_in.has(word) { return [] }
-  solver.patches_for(game.tangle, to, word).filter(patch => keeps_traces(game, to, patch))
-}
-
-fn keeps_traces(game: Game, to: Panel, patch: Patch) -> Bool {
-  claim result == agrees_with_traces(game, to, patch)
-
-  every place in 0..patch.cables.size {
-    game.shown.all(known => {
-      (known.cable == patch.cables[place]) == (known.socket == Socket { panel: to, place })
-    })
-  }
+  sockets = List.filled_by(word.size, place => Socket { panel: to, place })
+  solver.patches_for(game.tangle, to, word)
+    .filter(patch => game.agrees_with_shown(patch.cables, sockets))
 }
 
 // Every group that could clash, from the fewest panels up, and then from the lowest numbers.
@@ -111,57 +103,57 @@ const groups: List<List<Panel>> = [
   [0, 1, 2, 3],
 ]
 
-fn find_clash(game: Game, guess: Guess) -> List<Panel>? {
-  claim if result is some(group) { not group.is_empty() and is_clash(game, guess, group) }
+fn find_clash(game: Game, draft: Draft) -> List<Panel>? {
+  claim if result is some(group) { not group.is_empty() and is_clash(game, draft, group) }
   claim every other: List<Panel> {
-    if is_ascending(other) and is_clash(game, guess, other) {
+    if is_ascending(other) and is_clash(game, draft, other) {
       result is some(group) and comes_first(group, other)
     }
   }
 
   prove every other: List<Panel> {
-    if is_ascending(other) and is_clash(game, guess, other) { groups.has(other) }
+    if is_ascending(other) and is_clash(game, draft, other) { groups.has(other) }
   } by {
-    one_word_never_clashes(game, guess, other)
+    one_word_never_clashes(game, draft, other)
     is_among_groups(other)
   }
 
   for group in groups {
-    if clashes(game, guess, group) { return group }
+    if clashes(game, draft, group) { return group }
   }
 
   none
 }
 
-fn clashes(game: Game, guess: Guess, group: [Panel]) -> Bool {
-  claim result == is_clash(game, guess, group)
+fn clashes(game: Game, draft: Draft, group: [Panel]) -> Bool {
+  claim result == is_clash(game, draft, group)
 
   for to in group {
-    if not fits(game, guess, to) { return false }
+    if not fits(game, draft, to) { return false }
   }
 
-  group_wirings(game, guess, group).is_empty()
+  group_wirings(game, draft, group).is_empty()
 }
 
 // Every way to give the group's words their own cables at once. Other panels get no cables.
-fn group_wirings(game: Game, guess: Guess, group: [Panel]) -> List<Wiring> {
-  claim every wiring in result { wires_group(game, guess, group, wiring) }
+fn group_wirings(game: Game, draft: Draft, group: [Panel]) -> List<Wiring> {
+  claim every wiring in result { wires_group(game, draft, group, wiring) }
   claim every wiring: Wiring {
-    if wires_group(game, guess, group, wiring) { not result.is_empty() }
+    if wires_group(game, draft, group, wiring) { not result.is_empty() }
   }
 
   var partial: List<Wiring> = [[]]
   for to in 0..panel_count {
-    invariant every wiring in partial { wiring.size == to and is_begun(game, guess, group, wiring) }
+    invariant every wiring in partial { wiring.size == to and is_begun(game, draft, group, wiring) }
     invariant every wiring: Wiring {
-      if wires_group(game, guess, group, wiring) { partial.has(only(wiring, group)[..to]) }
+      if wires_group(game, draft, group, wiring) { partial.has(only(wiring, group)[..to]) }
     }
 
-    choices = choices_for(game, guess, group, to)
+    choices = choices_for(game, draft, group, to)
 
     // Any wiring of the group carries on with one of these. Saying so keeps the proof quick.
     prove every wiring: Wiring {
-      if wires_group(game, guess, group, wiring) {
+      if wires_group(game, draft, group, wiring) {
         choices.has(only(wiring, group)[to])
           and (every other in only(wiring, group)[..to] {
             are_apart(other, only(wiring, group)[to])
@@ -176,16 +168,16 @@ fn group_wirings(game: Game, guess: Guess, group: [Panel]) -> List<Wiring> {
   partial
 }
 
-fn choices_for(game: Game, guess: Guess, group: [Panel], to: Panel) -> List<Patch> {
+fn choices_for(game: Game, draft: Draft, group: [Panel], to: Panel) -> List<Patch> {
   if not group.has(to) { return [unwired] }
-  ways_to_wire(game, to, guess[to] else return [])
+  ways_to_wire(game, to, draft[to] else return [])
 }
 
 const unwired = Patch { word: "", cables: [] }
 
 // A word fits if it's in the list, and can be wired into its panel within the bundles and traces.
-spec fn has_fitting_word(game: Game, guess: Guess, to: Panel) -> Bool {
-  any patch: Patch { guess[to] == patch.word and suits(game, to, patch) }
+spec fn has_fitting_word(game: Game, draft: Draft, to: Panel) -> Bool {
+  any patch: Patch { draft[to] == patch.word and suits(game, to, patch) }
 }
 
 spec fn suits(game: Game, to: Panel, patch: Patch) -> Bool {
@@ -203,14 +195,14 @@ spec fn agrees_with_traces(game: Game, to: Panel, patch: Patch) -> Bool {
 }
 
 // Words clash if each fits, but they can't all have their own cables at once.
-spec fn is_clash(game: Game, guess: Guess, group: [Panel]) -> Bool {
-  (every to in group { has_fitting_word(game, guess, to) })
-    and every wiring: Wiring { not wires_group(game, guess, group, wiring) }
+spec fn is_clash(game: Game, draft: Draft, group: [Panel]) -> Bool {
+  (every to in group { has_fitting_word(game, draft, to) })
+    and every wiring: Wiring { not wires_group(game, draft, group, wiring) }
 }
 
-spec fn wires_group(game: Game, guess: Guess, group: [Panel], wiring: [Patch]) -> Bool {
+spec fn wires_group(game: Game, draft: Draft, group: [Panel], wiring: [Patch]) -> Bool {
   wiring.size == panel_count and every to in group {
-    guess[to] == wiring[to].word
+    draft[to] == wiring[to].word
       and suits(game, to, wiring[to])
       and every above in group { above >= to or are_apart(wiring[above], wiring[to]) }
   }

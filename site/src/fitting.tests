@@ -6,67 +6,67 @@ import ./logbook { unplayed }
 const office_1 = Job { room: :office, number: 1 }
 
 // A dash is a panel that isn't full.
-fn guess_of(text: Str) -> Guess {
-  var guess: Guess = [none, none, none, none]
+fn draft_of(text: Str) -> Draft {
+  var draft: Draft = [none, none, none, none]
   for to, word in text.words().list() {
-    if word != "-" { guess[to] = word }
+    if word != "-" { draft[to] = word }
   }
 
-  guess
+  draft
 }
 
 test "a word fits if it's in the list and keeps to the bundles and traces, answer or not" {
   var game = unplayed(office_1)
-  expect fits(game, guess_of("CHEW"), 0) and fits(game, guess_of("PHEW"), 0)
-  expect not fits(game, guess_of("CHEF"), 0) and not fits(game, guess_of("HECW"), 0)
+  expect fits(game, draft_of("CHEW"), 0) and fits(game, draft_of("PHEW"), 0)
+  expect not fits(game, draft_of("CHEF"), 0) and not fits(game, draft_of("HECW"), 0)
   game.trace(:right(socket(0, 0)))
-  expect fits(game, guess_of("CHEW"), 0) and not fits(game, guess_of("PHEW"), 0)
+  expect fits(game, draft_of("CHEW"), 0) and not fits(game, draft_of("PHEW"), 0)
 }
 
 test "a word doesn't fit if it needs a cable that's traced to another panel" {
   var game = unplayed(office_1)
   game.trace(:right(socket(1, 3)))
-  expect not fits(game, guess_of("PHEW"), 0)
+  expect not fits(game, draft_of("PHEW"), 0)
 }
 
 test "the clash has the fewest panels, and then the lowest" {
   closet = unplayed(Job { room: :closet, number: 1 })
   (first, third) = (unplayed(office_1), unplayed(Job { room: :office, number: 3 }))
-  expect find_clash(closet, guess_of("BAD FLY RUB DAB")) == [0, 3]
-  expect find_clash(closet, guess_of("BAD FLY RUB DAY")) is none
-  expect find_clash(third, guess_of("CASE - NONE -")) is none
-  expect find_clash(third, guess_of("CASE - NONE PILE")) == [0, 2, 3]
-  expect find_clash(first, guess_of("PHEW DEEP FERN -")) == [0, 1]
-  expect find_clash(first, guess_of("PHEW - FERN -")) == [0, 2]
+  expect find_clash(closet, draft_of("BAD FLY RUB DAB")) == [0, 3]
+  expect find_clash(closet, draft_of("BAD FLY RUB DAY")) is none
+  expect find_clash(third, draft_of("CASE - NONE -")) is none
+  expect find_clash(third, draft_of("CASE - NONE PILE")) == [0, 2, 3]
+  expect find_clash(first, draft_of("PHEW DEEP FERN -")) == [0, 1]
+  expect find_clash(first, draft_of("PHEW - FERN -")) == [0, 2]
 }
 
 test "a word that doesn't fit is in no clash, and hides none" {
   game = unplayed(office_1)
-  expect find_clash(game, guess_of("HECW DEEP FERN WILD")) is none
-  expect find_clash(game, guess_of("PHEW PEDE FERN -")) == [0, 2]
+  expect find_clash(game, draft_of("HECW DEEP FERN WILD")) is none
+  expect find_clash(game, draft_of("PHEW PEDE FERN -")) == [0, 2]
 }
 
 // The slow model tries each cable in each of these sockets in turn. `used` are those so far.
-fn can_fill(game: Game, guess: Guess, sockets: [Socket], used: [Int]) -> Bool {
+fn can_fill(game: Game, draft: Draft, sockets: [Socket], used: [Int]) -> Bool {
   next = sockets.get(used.size) else return true
   for cable, letter in game.tangle.letters {
     sent = used[used.size - next.place..].count(
       other => game.tangle.letters[other].panel == letter.panel
     )
-    if used.has(cable) or letter.char != (guess[next.panel] else "")[next.place] { continue }
+    if used.has(cable) or letter.char != (draft[next.panel] else "")[next.place] { continue }
     if sent == game.tangle.bundles[letter.panel][next.panel] { continue }
     if game.shown.any(link => (link.cable == cable) != (link.socket == next)) { continue }
-    if can_fill(game, guess, sockets, used + [cable]) { return true }
+    if can_fill(game, draft, sockets, used + [cable]) { return true }
   }
 
   false
 }
 
-fn go_together(game: Game, guess: Guess, panels: [Int]) -> Bool {
+fn go_together(game: Game, draft: Draft, panels: [Int]) -> Bool {
   size = game.tangle.socket_count(0)
   sockets = panels.flat_map(panel => List.filled_by(size, place => socket(panel, place)))
-  panels.all(to => guess[to] is some(word) and words.built_in.has(word))
-    and can_fill(game, guess, sockets, [])
+  panels.all(to => draft[to] is some(word) and words.built_in.has(word))
+    and can_fill(game, draft, sockets, [])
 }
 
 type Cables = List<u8> where it.size <= 3
@@ -84,9 +84,9 @@ test "fits, clashes and wins agree with trying every cable in every socket" (
   game.cut_power()
   for cable in traced { game.trace(:left(cable % game.tangle.letters.size)) }
   for _ in 0..5 {
-    var guess = guess_of("")
+    var draft = draft_of("")
     for to in 0..4 {
-      guess[to] = match Sim.below(8) {
+      draft[to] = match Sim.below(8) {
         0 => none
         1 => game.tangle.left_word(to)
         2..=4 => sim.one_of(choices[to])
@@ -94,14 +94,14 @@ test "fits, clashes and wins agree with trying every cable in every socket" (
       }
     }
 
-    fitting = [0, 1, 2, 3].filter(to => go_together(game, guess, [to]))
-    expect [0, 1, 2, 3].filter(to => fits(game, guess, to)) == fitting
+    fitting = [0, 1, 2, 3].filter(to => go_together(game, draft, [to]))
+    expect [0, 1, 2, 3].filter(to => fits(game, draft, to)) == fitting
     clash = List
       .filled_by(16, bits => fitting.filter(to => (bits >> to) % 2 == 1))
-      .filter(panels => not go_together(game, guess, panels))
+      .filter(panels => not go_together(game, draft, panels))
       .min_by(panels => (panels.size, panels))
-    expect find_clash(game, guess)?.map(to => Int(to)) == clash
-    whole = guess.map(word => word else "")
+    expect find_clash(game, draft)?.map(to => Int(to)) == clash
+    whole = draft.map(word => word else "")
     expect game.accepts_all([whole[0], whole[1], whole[2], whole[3]])
       == (fitting.size == 4 and clash is none)
   }

@@ -127,6 +127,18 @@ pub fn Game.char_at(self, socket: Socket) -> u8? {
   @tangle.letters[link.cable].char
 }
 
+// Whether running each of these cables to its socket goes against no cable that's been shown.
+pub fn Game.agrees_with_shown(self, cables: [Int], sockets: [Socket]) -> Bool {
+  claim result
+    == (cables.size == sockets.size and every at in 0..cables.size {
+      every known in @shown { (known.cable == cables[at]) == (known.socket == sockets[at]) }
+    })
+
+  cables.size == sockets.size and every at in 0..cables.size {
+    @shown.all(known => (known.cable == cables[at]) == (known.socket == sockets[at]))
+  }
+}
+
 pub fn Game.is_won(self) -> Bool { @lit.all(word => word is not none) }
 
 pub fn Game.is_all_dark(self) -> Bool { @lit.all(word => word is none) }

@@ -2,9 +2,9 @@
 part of fitting
 
 // Whether the first few panels are wired as `group_wirings` wires them.
-spec fn is_begun(game: Game, guess: Guess, group: [Panel], wiring: [Patch]) -> Bool {
+spec fn is_begun(game: Game, draft: Draft, group: [Panel], wiring: [Patch]) -> Bool {
   wiring.size <= panel_count and every to in 0..wiring.size {
-    (not group.has(to) or (guess[to] == wiring[to].word and suits(game, to, wiring[to])))
+    (not group.has(to) or (draft[to] == wiring[to].word and suits(game, to, wiring[to])))
       and every above in 0..to { are_apart(wiring[above], wiring[to]) }
   }
 }
@@ -14,12 +14,12 @@ spec fn only(wiring: [Patch], group: [Panel]) -> [Patch] {
     .map(to => if group.has(to) { wiring.get(to) else unwired } else { unwired })
 }
 
-proof fn one_word_never_clashes(game: Game, guess: Guess, group: [Panel]) {
-  require is_clash(game, guess, group)
+proof fn one_word_never_clashes(game: Game, draft: Draft, group: [Panel]) {
+  require is_clash(game, draft, group)
   claim group.size >= 2
 
   prove every patch: Patch {
-    not wires_group(game, guess, group, [patch, patch, patch, patch])
+    not wires_group(game, draft, group, [patch, patch, patch, patch])
   }
 }
 
@@ -28,12 +28,12 @@ proof fn is_among_groups(group: List<Panel>) {
   claim groups.has(group)
 }
 
-proof fn whole_wiring_is_answer(game: Game, guess: Guess, wiring: Wiring) {
+proof fn whole_wiring_is_answer(game: Game, draft: Draft, wiring: Wiring) {
   require game.is_unpowered()
-  claim wires_group(game, guess, all_panels, wiring)
-    == (game.allows(wiring) and every to: Panel { guess[to] == wiring[to].word })
+  claim wires_group(game, draft, all_panels, wiring)
+    == (game.allows(wiring) and every to: Panel { draft[to] == wiring[to].word })
 
-  if wires_group(game, guess, all_panels, wiring) {
+  if wires_group(game, draft, all_panels, wiring) {
     sockets_are_sound(game)
     prove every to: Panel { suits(game, to, wiring[to]) }
     prove every to: Panel { wiring[to].cables.size == game.tangle.socket_count(to) } by {
