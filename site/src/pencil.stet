@@ -264,6 +264,10 @@ pub fn Pencil.write(edit self, game: Game, mark: Mark) {
 
   if mark.tapped is none and @awaits(mark.char) { return @cross_off_ending(mark.char) }
   onward = @socket_for(game, mark.char, @next_place(game))
+  prove if (old self).takes(game, mark) {
+    onward == @cursor(game) and @begins_new_word(game, onward) == @is_at_start_of_guess(game)
+  }
+
   if @begins_new_word(game, onward) { @clear() }
 
   // A letter that has no socket ahead of it goes round to the start of the panel.

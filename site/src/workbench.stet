@@ -88,7 +88,7 @@ pub fn choose_panel(panel: Panel) {
   }
 
   claim play never called and saving.save_letters never called
-  claim @is_probing == old @is_probing
+  claim (@probe is :in_hand) == (old @probe is :in_hand)
 
   go_to(Socket { panel, place: 0 })
 }
