@@ -1,9 +1,8 @@
 // Checks the pencilled letters against the bundles. It gives away nothing that's hidden.
 import ./game { Game, Link, Socket }
-import ./letters_kept { counted_by_panel }
 import ./pencil { Pencil }
 import ./solver
-import ./tangle { Panel, Patch, Tangle, Wiring, fits_panel, panel_count }
+import ./tangle { Panel, Patch, Tangle, Wiring, counted_by_panel, fits_panel, panel_count }
 import ./words
 
 part proofs/advice

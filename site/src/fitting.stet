@@ -1,13 +1,12 @@
 // What can be said of the player's own words while the power is off. It's all worked out from the
 // bundles, the traced cables and the word list, and never from the answers.
 import ./game { Game, Link, Socket, has_words, sockets_are_sound }
-import ./letters_kept { counted_by_panel }
 import ./pencil { Pencil }
 import ./solver
-import ./tangle { Panel, Patch, Wiring, are_apart, fits_panel, panel_count }
+import ./tangle { Panel, Patch, Wiring, are_apart, counted_by_panel, fits_panel, panel_count }
 import ./words
 
-part proofs/fitting
+part promises/fitting, proofs/fitting
 
 // The word in each panel, or none for one that isn't full. A guess, unlike this, has all four.
 type Draft = [Text?; panel_count]
@@ -214,20 +213,4 @@ spec fn is_ascending(group: [Panel]) -> Bool {
 
 spec fn comes_first(group: [Panel], other: [Panel]) -> Bool {
   group.size < other.size or (group.size == other.size and group <= other)
-}
-
-// With the power off, four full panels win just when every word fits and nothing clashes.
-pub proof fn loss_is_explained(game: Game, pencil: Pencil, guess: [Text; panel_count]) {
-  require game.is_unpowered() and every to: Panel { pencil.word(game, to) == guess[to] }
-  claim if review(game, pencil) returns found {
-    game.accepts_all(guess) == (found.misfits.is_empty() and found.clash.is_empty())
-  }
-
-  spec pencilled = pencilled_words(game, pencil)
-  prove every wiring: Wiring {
-    (game.allows(wiring) and has_words(wiring, guess))
-      == wires_group(game, pencilled, all_panels, wiring)
-  } by {
-    whole_wiring_is_answer(game, pencilled, wiring)
-  }
 }

@@ -1,10 +1,11 @@
 // A tangle in play. Most tangles have several answers, so a game hides no single one. It keeps
 // every answer that agrees with what the player has seen, and only shows what one of those has.
 import json { Json }
-import ./letters_kept { answer_uses_every_end }
 import ./solver
-import ./tangle { Panel, Tangle, Wiring, is_answer, panel_count }
+import ./tangle { Panel, Tangle, Wiring, answer_uses_every_end, is_answer, panel_count }
 import ./words
+
+part promises/game, proofs/game
 
 // The place of one letter on the right.
 pub data Socket { panel: Panel, place: Int }
@@ -342,49 +343,4 @@ fn spoils_no_answer(possible: [Wiring], link: Link) -> Bool {
   possible.all(
     answer => possible.any(wiring => has_link(wiring, link) and have_same_words(wiring, answer))
   )
-}
-
-// Any answer that agrees with what's been shown is open, which is all that `plug` asks of it.
-pub proof fn every_answer_is_open(game: Game, answer: Wiring) {
-  require game.allows(answer)
-  claim game.is_open_to(answer)
-}
-
-// The words of a game that's won are an answer, which has every cable that was ever shown.
-pub proof fn only_an_answer_wins(game: Game) {
-  require game.is_won()
-  claim any answer in game.possible {
-    is_answer(game.tangle, words.built_in, answer)
-      and (every link in game.shown { has_link(answer, link) })
-      and every to: Panel { game.lit[to] == answer[to].word }
-  }
-}
-
-// No cable is ever shown at two sockets, no socket with two cables, and no lit word with a letter
-// other than the one that its cable was seen to carry.
-pub proof fn nothing_shown_conflicts(game: Game, link: Link, other: Link) {
-  require game.shown.has(link) and game.shown.has(other)
-  claim (link.cable == other.cable) == (link.socket == other.socket)
-  claim if game.lit[link.socket.panel] is some(word) {
-    0 <= link.socket.place < word.size and game.tangle.carries(link.cable, word[link.socket.place])
-  }
-}
-
-// A game never has more traces than cables.
-pub proof fn traces_are_limited(game: Game) {
-  claim game.trace_count <= game.tangle.letters.size
-
-  pigeonhole_in_range(game.shown, link => link.cable, 0, game.tangle.letters.size)
-}
-
-// There are as many sockets as letters, and each cable that's been shown comes out at one of them.
-pub proof fn sockets_are_sound(game: Game) {
-  claim game.tangle.letters.size
-    == game.tangle.socket_count(0)
-      + game.tangle.socket_count(1)
-      + game.tangle.socket_count(2)
-      + game.tangle.socket_count(3)
-  claim every link in game.shown { is_on_board(game.tangle, :right(link.socket)) }
-
-  answer_uses_every_end(game.tangle, words.built_in, game.possible[0])
 }

@@ -5,6 +5,8 @@ import ./logbook { Move }
 import ./saved_letters
 import ./tangle { Panel, panel_count }
 
+part promises/pencil, proofs/pencil
+
 // `tapped` is the cable whose letter was tapped, if the letter wasn't typed.
 pub data Mark { char: u8, tapped: Int? = none }
 
@@ -341,105 +343,4 @@ fn Pencil.first_open_socket(self, game: Game, from: Int) -> Socket? {
   @open_places(game)
     .first_where(place => place >= from)
     .map(place => Socket { panel: @panel, place })
-}
-
-// What the player can do to the pencil between letters. `stay` is a click that doesn't move it.
-type Route = choose(Socket) | arrow(step: Int) | erase | trace | stay
-
-// A player who goes to the first open socket of an empty panel or a whole guess, and enters a word
-// that agrees with its traced letters, is left with just that word, whatever they did before.
-pub proof fn whole_word_is_kept(earlier: Pencil, game: Game, route: Route, word: [Mark]) {
-  spec start = earlier.after_route(game, route)
-
-  require start.is_ready_for(game, word)
-
-  claim every place in 0..word.size {
-    start.after_word(game, word).char_at(game, Socket { panel: start.panel, place })
-      == word[place].char
-  }
-
-  prove start.position is :at(_)
-}
-
-// So is one who has just traced a socket there, wherever in the panel that was.
-pub proof fn whole_word_is_kept_after_trace(earlier: Pencil, game: Game, word: [Mark]) {
-  require earlier.is_empty_or_full(game)
-  require word.size == game.tangle.socket_count(earlier.panel)
-  require every place in 0..word.size {
-    traced = game.char_at(Socket { panel: earlier.panel, place })
-    traced is none or traced == word[place].char
-  }
-
-  claim every place in 0..word.size {
-    earlier.after_route(game, :trace)
-        .after_word(game, word)
-        .char_at(game, Socket { panel: earlier.panel, place })
-      == word[place].char
-  }
-}
-
-// Whether the panel's open sockets are all blank, or all pencilled.
-spec fn Pencil.is_empty_or_full(self, game: Game) -> Bool {
-  any is_pencilled: Bool {
-    every place in 0..game.tangle.socket_count(@panel) {
-      socket = Socket { panel: @panel, place }
-      game.char_at(socket) is not none or @marks.has(socket) == is_pencilled
-    }
-  }
-}
-
-// This is only what the player can see: the cursor, the panel's letters, and their own word.
-spec fn Pencil.is_ready_for(self, game: Game, word: [Mark]) -> Bool {
-  word.size == game.tangle.socket_count(@panel)
-    and @cursor(game) is some(first)
-    and every place in 0..word.size {
-      socket = Socket { panel: @panel, place }
-      if game.char_at(socket) is some(traced) {
-        word[place].char == traced
-      } else {
-        place >= first.place and @marks.has(socket) == @marks.has(first)
-      }
-    }
-}
-
-fn Pencil.after_route(take self, game: Game, route: Route) -> Pencil {
-  match route {
-    :choose(socket) => @move_to(socket)
-    :arrow(step) => @change_place(game, step)
-    :erase => @erase(game)
-    :trace => @follow_trace(game)
-    :stay => @interrupt()
-  }
-
-  self
-}
-
-fn Pencil.after_word(take self, game: Game, word: [Mark]) -> Pencil {
-  proved require @has_entered(game, word, 0)
-  claim result.panel == old @panel and result.has_entered(game, word, word.size)
-
-  for count, mark in word {
-    invariant @panel == old @panel and @has_entered(game, word, count)
-
-    @write(game, mark)
-  }
-
-  self
-}
-
-// Whether just the first `count` letters of the word have been entered. Any old guess is still
-// whole, so long as those were all traced.
-spec fn Pencil.has_entered(self, game: Game, word: [Mark], count: Int) -> Bool {
-  word.size == game.tangle.socket_count(@panel)
-    and @ending().is_empty()
-    and @next_place(game) == count
-    and (every place in 0..word.size {
-      game.char_at(Socket { panel: @panel, place }) is none
-        or game.char_at(Socket { panel: @panel, place }) == word[place].char
-    })
-    and (@is_at_start_of_guess(game) or every place in 0..word.size {
-      socket = Socket { panel: @panel, place }
-      game.char_at(socket) is not none
-        or if place < count { @marks.get(socket) == word[place] } else { not @marks.has(socket) }
-    })
 }

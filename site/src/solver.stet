@@ -1,6 +1,7 @@
 // Finds every answer to a tangle. The game judges words by that list, so it must miss none.
-import ./letters_kept { counted_by_panel }
-import ./tangle { Panel, Patch, Tangle, Wiring, are_apart, fits_panel, is_answer, panel_count }
+import ./tangle {
+  Panel, Patch, Tangle, Wiring, are_apart, counted_by_panel, fits_panel, is_answer, panel_count,
+}
 
 pub fn solve(tangle: Tangle, words: [Text]) -> List<Wiring> {
   claim every wiring in result { is_answer(tangle, words, wiring) }

@@ -1,4 +1,5 @@
 // What a puzzle is, and what counts as an answer to it.
+part promises/tangle, proofs/tangle
 
 pub const panel_count = 4
 

@@ -1,26 +1,8 @@
-// The proofs that an answer neither loses a letter nor gains one. Nothing here runs.
-import ./tangle { Panel, Patch, Tangle, are_apart, fits_panel, is_answer, panel_count }
-
-// In any answer, the letters on the right are exactly those on the left, counting repeats.
-pub proof fn letters_are_kept(tangle: Tangle, words: [Text], wiring: [Patch]) {
-  require is_answer(tangle, words, wiring)
-  claim is_permutation(
-    wiring.flat_map(patch => patch.word.bytes),
-    tangle.letters.map(letter => letter.char),
-  )
-
-  spec cables = wiring.flat_map(patch => patch.cables)
-  spec all = range_list(0, tangle.letters.size)
-  joined_patches(tangle, wiring)
-  each_is_used_once(cables, tangle.letters.size)
-
-  // The cables on the right are those on the left in another order, and so are their letters.
-  permutation_map(cables, all, cable => char_on(tangle, cable))
-  prove all.map(cable => char_on(tangle, cable)) == tangle.letters.map(letter => letter.char)
-}
+// The steps that count an answer's letters and cables. Nothing here runs.
+part of tangle
 
 // An answer has a cable in every socket, and uses the cable of every letter on the left.
-pub proof fn answer_uses_every_end(tangle: Tangle, words: [Text], wiring: [Patch]) {
+internal proof fn answer_uses_every_end(tangle: Tangle, words: [Text], wiring: [Patch]) {
   require is_answer(tangle, words, wiring)
   claim every to: Panel { wiring[to].cables.size == tangle.socket_count(to) }
   claim every cable in 0..tangle.letters.size {
@@ -72,7 +54,7 @@ proof fn each_is_used_once(cables: [Int], count: Int) {
   }
 }
 
-pub proof fn counted_by_panel(tangle: Tangle, cables: [Int]) {
+internal proof fn counted_by_panel(tangle: Tangle, cables: [Int]) {
   require every cable in cables { 0 <= cable < tangle.letters.size }
   claim cables.size
     == tangle.count_from(0, cables)
