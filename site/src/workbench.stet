@@ -103,7 +103,7 @@ pub fn write(mark: Mark) {
   claim old @game.is_won() or light_finished_panels called
 
   // The next click is free.
-  claim old @game.is_won() or not @is_probing
+  claim old @game.is_won() or @probe is not :in_hand
 
   if @game.is_won() { return }
   @pencil.write(@game, mark)
@@ -115,8 +115,8 @@ pub fn write(mark: Mark) {
 
 // A letter on the left can be tapped instead of typed, unless it's known to go to another panel.
 pub fn press_letter(cable: Int) {
-  claim not old @is_probing or trace_cable(:left(cable)) called
-  claim old @is_probing
+  claim old @probe is not :in_hand or trace_cable(:left(cable)) called
+  claim old @probe is :in_hand
     or old @game.link_at(:left(cable)) is not none
     or any write(mark) returned _ {
       mark.tapped == cable and (old @tangle).carries(cable, mark.char)
@@ -133,7 +133,7 @@ pub fn press_letter(cable: Int) {
 }
 
 pub fn press_socket(socket: Socket) {
-  claim not old @is_probing or trace_cable(:right(socket)) called
+  claim old @probe is not :in_hand or trace_cable(:right(socket)) called
 
   @pencil.interrupt()
   select(socket)
@@ -146,7 +146,7 @@ pub fn toggle_probe() {
 }
 
 pub fn erase() {
-  claim not @is_probing
+  claim @probe is not :in_hand
 
   @pencil.erase(@game)
   autosave()
@@ -194,7 +194,7 @@ fn switch_power(move: Move) {
 }
 
 fn trace_cable(end: End) {
-  proved require @is_probing
+  proved require @probe is :in_hand
   claim old @game.link_at(end) is not none
     or (play(:trace(end)) called and light_finished_panels called)
 
@@ -224,7 +224,7 @@ fn light_finished_panels() {
 
 fn play(move: Move) {
   // Nothing is charged for unless the probe is in the player's hand.
-  proved require move is not :trace(_) or @is_probing
+  proved require move is not :trace(_) or @probe is :in_hand
   claim not logbook.would_count(old @game, move) or Logbook.record(_, old @job, move) called
 
   if logbook.would_count(@game, move) { saving.save_move(@job, move) }
